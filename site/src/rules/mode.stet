@@ -1,0 +1,75 @@
+// A mode is the position of every switch on the probe.
+import ./craft { Device }
+
+// The transmitter runs in one of its modes, or in none.
+pub fn are_rivals(a: Device, b: Device) -> Bool {
+  a != b and a.role == :transmitter and b.role == :transmitter
+}
+
+// No other file can write the switches, so these claims hold for every mode anywhere on the page.
+pub type Mode { switches: [Bool; 16] }
+  // The command receiver is never switched off, and nor is the computer that obeys it.
+  claim @switches[Int(Device.receiver)] and @switches[Int(Device.computer)]
+  claim every a: Device {
+    every b: Device {
+      not (are_rivals(a, b) and @switches[Int(a)] and @switches[Int(b)])
+    }
+  }
+
+// Returns the mode in which just these devices run, besides the vital ones.
+pub fn Mode.of(devices: [Device]) -> Mode {
+  var switches = [false; 16]
+  switches[Int(Device.receiver)] = true
+  switches[Int(Device.computer)] = true
+
+  var mode = Mode { switches }
+  for device in devices { mode = mode.with_on(device) }
+  mode
+}
+
+pub fn Mode.is_on(self, device: Device) -> Bool { @switches[Int(device)] }
+
+pub fn Mode.running(self) -> List<Device> { Device.all.filter(device => @is_on(device)) }
+
+// Choosing one mode of the transmitter drops the other.
+pub fn Mode.with_on(self, device: Device) -> Mode {
+  claim every other: Device {
+    result.is_on(other) == (other == device or (@is_on(other) and not are_rivals(device, other)))
+  }
+
+  var switches = @switches
+  if device.role == :transmitter {
+    switches[Int(Device.low_rate)] = false
+    switches[Int(Device.mid_rate)] = false
+    switches[Int(Device.high_rate)] = false
+  }
+
+  switches[Int(device)] = true
+  Mode { switches }
+}
+
+// A vital device stays on.
+pub fn Mode.with_off(self, device: Device) -> Mode {
+  claim every other: Device {
+    result.is_on(other) == (@is_on(other) and (other != device or device.role == :vital))
+  }
+
+  var switches = @switches
+  if device.role != :vital { switches[Int(device)] = false }
+  Mode { switches }
+}
+
+pub fn Mode.flipped(self, device: Device) -> Mode {
+  if @is_on(device) { @with_off(device) } else { @with_on(device) }
+}
+
+pub fn Mode.transmitter(self) -> Device? {
+  Device.all.first_where(device => device.role == :transmitter and @is_on(device))
+}
+
+// Returns the milliwatts that the mode takes once everything has started.
+pub fn Mode.load(self) -> Int {
+  Device.all.sum(device => if @is_on(device) { Int(device.draw) } else { 0 })
+}
+
+pub proof fn receiver_is_always_on(mode: Mode) { claim mode.is_on(:receiver) }
