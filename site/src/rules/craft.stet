@@ -57,8 +57,8 @@ pub table cold_limit(device: Device) -> Millidegrees? {
 // Hydrazine freezes at about 2 °C, and the flight rules keep three degrees in hand.
 pub const fuel_limit: Millidegrees = 5_000
 
-// Each line runs from the tank, through a bay that isn't its own, to a thruster. The keel's is
-// next to the tank, so it has only the one bay to cross.
+// Each line runs from the tank, through one bay, to a thruster in another. The keel is next to the
+// tank, so its line has only the one bay to cross.
 pub table FuelLine | label: Str       | through: Bay | to: Bay {
   port_line        | "Port line"      | :particles   | :port_jets
   keel_line        | "Keel line"      | :keel        | :keel
@@ -68,6 +68,10 @@ pub table FuelLine | label: Str       | through: Bay | to: Bay {
 // The conductance is how many milliwatts cross a wall for each degree between its sides. The first
 // bay is to the left of the second, or above it.
 pub data Wall { first: Bay, second: Bay, conductance: Int }
+
+pub fn Wall.across_from(self, bay: Bay) -> Bay? {
+  if bay == @first { @second } else if bay == @second { @first } else { none }
+}
 
 pub const walls: List<Wall> = [
   Wall { first: :command, second: :radio, conductance: 560 },
