@@ -1,0 +1,37 @@
+// Weighs the data that a mode gathers against what it can send home. Rates are in bits a second.
+import ./craft { Device }
+import ./generator { Year, first_year }
+import ./mode { Mode }
+
+const first_distance = 140
+const seconds_a_year = 31_557_600
+
+// Returns how far the probe is from home, in astronomical units.
+pub fn distance(year: Year) -> Int { first_distance + 2 * (year - first_year) }
+
+pub fn gathered(mode: Mode) -> Int {
+  Device.all.sum(device => {
+    if device.role == :instrument and mode.is_on(device) { Int(device.rate) } else { 0 }
+  })
+}
+
+// The signal fades with the square of the distance, and the rate falls with it.
+pub fn link_rate(transmitter: Device, year: Year) -> Int {
+  Int(transmitter.rate) * first_distance * first_distance / (distance(year) * distance(year))
+}
+
+pub fn capacity(mode: Mode, year: Year) -> Int { link_rate(mode.transmitter() else return 0, year) }
+
+// The probe has no recorder, so what doesn't fit in the link is lost.
+pub fn sent(mode: Mode, year: Year) -> Int { min(gathered(mode), capacity(mode, year)) }
+
+pub fn lost(mode: Mode, year: Year) -> Int { gathered(mode) - sent(mode, year) }
+
+pub fn bits_in_year(mode: Mode, year: Year) -> Int { sent(mode, year) * seconds_a_year }
+
+// Adds up the bits sent home from `start` until just before `end`.
+pub fn bits_between(mode: Mode, start: Year, end: Year) -> Int {
+  var bits = 0
+  for year in start..end { bits += bits_in_year(mode, year) }
+  bits
+}

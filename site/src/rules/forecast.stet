@@ -1,0 +1,75 @@
+// Decides whether a mode is viable, and finds the first year in which something gives out.
+import ./craft { Device, FuelLine, cold_limit, fuel_limit }
+import ./generator { Year, available_power, final_year }
+import ./mode { Mode }
+import ./thermal { line_temperature, temperature }
+
+pub type Fault = power | cold_line(FuelLine) | cold_device(Device)
+
+pub fn is_short_of_power(mode: Mode, year: Year) -> Bool { mode.load() > available_power(year) }
+
+pub fn is_line_too_cold(mode: Mode, year: Year, line: FuelLine) -> Bool {
+  line_temperature(mode, year, line) < fuel_limit
+}
+
+// A device that's off doesn't mind the cold.
+pub fn is_device_too_cold(mode: Mode, year: Year, device: Device) -> Bool {
+  limit = cold_limit(device) else return false
+  mode.is_on(device) and temperature(mode, year, device.bay) < limit
+}
+
+pub fn is_viable(mode: Mode, year: Year) -> Bool {
+  // No part of any fuel line is below its limit. This names the bays itself, and doesn't rely on
+  // how a line's temperature is found.
+  claim if result {
+    every line: FuelLine {
+      temperature(mode, year, :tank) >= 5_000
+        and temperature(mode, year, line.through) >= 5_000
+        and temperature(mode, year, line.to) >= 5_000
+    }
+  }
+
+  claim if result { mode.load() <= available_power(year) }
+
+  not is_short_of_power(mode, year)
+    and not FuelLine.all.any(line => is_line_too_cold(mode, year, line))
+    and not Device.all.any(device => is_device_too_cold(mode, year, device))
+}
+
+// Lists all that's wrong with a mode in a year.
+pub fn faults(mode: Mode, year: Year) -> List<Fault> {
+  claim result.is_empty() == is_viable(mode, year)
+
+  var found = List<Fault>()
+  if is_short_of_power(mode, year) { found.push(:power) }
+  for line in FuelLine.all {
+    if is_line_too_cold(mode, year, line) { found.push(:cold_line(line)) }
+  }
+
+  for device in Device.all {
+    if is_device_too_cold(mode, year, device) { found.push(:cold_device(device)) }
+  }
+
+  found
+}
+
+// Returns the first year, from `start` on, in which the mode isn't viable.
+pub fn first_failure(mode: Mode, start: Year) -> Year {
+  claim start <= result and not is_viable(mode, result)
+  claim every year in start..result { is_viable(mode, year) }
+
+  for year in start..final_year {
+    if not is_viable(mode, year) { return year }
+  }
+
+  final_year
+}
+
+// The starting year counts, so a mode that gives out next year lasts for one.
+pub fn years_it_lasts(mode: Mode, start: Year) -> Int { first_failure(mode, start) - start }
+
+// This is why the first failure is the end of a mode, and there's no need to look past it.
+pub proof fn never_recovers(mode: Mode, earlier: Year, later: Year) {
+  require earlier <= later
+  claim if is_viable(mode, later) { is_viable(mode, earlier) }
+}
