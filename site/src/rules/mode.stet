@@ -37,6 +37,8 @@ pub fn Mode.with_on(self, device: Device) -> Mode {
     result.is_on(other) == (other == device or (@is_on(other) and not are_rivals(device, other)))
   }
 
+  claim result.load() <= @load() + device.draw
+
   var switches = @switches
   if device.role == :transmitter {
     switches[Int(Device.low_rate)] = false
@@ -53,6 +55,8 @@ pub fn Mode.with_off(self, device: Device) -> Mode {
   claim every other: Device {
     result.is_on(other) == (@is_on(other) and (other != device or device.role == :vital))
   }
+
+  claim result.load() <= @load()
 
   var switches = @switches
   if device.role != :vital { switches[Int(device)] = false }
@@ -73,3 +77,12 @@ pub fn Mode.load(self) -> Int {
 }
 
 pub proof fn receiver_is_always_on(mode: Mode) { claim mode.is_on(:receiver) }
+
+pub spec fn Mode.is_within(self, other: Mode) -> Bool {
+  every device: Device { not @is_on(device) or other.is_on(device) }
+}
+
+pub proof fn fewer_devices_draw_less(fewer: Mode, more: Mode, missing: Device) {
+  require fewer.is_within(more) and more.is_on(missing) and not fewer.is_on(missing)
+  claim fewer.load() + missing.draw <= more.load()
+}

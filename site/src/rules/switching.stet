@@ -1,0 +1,135 @@
+// Finds an order of switching that takes the probe from one mode to another, one switch at a time,
+// without ever asking for more power than there is.
+import ./craft { Device }
+import ./mode { Mode, are_rivals, fewer_devices_draw_less }
+
+// One command, and the mode that it leaves the probe in.
+pub data Step { device: Device, after: Mode }
+
+pub fn Step.is_start(self) -> Bool { @after.is_on(@device) }
+
+// Returns the milliwatts that the probe takes as the step lands, counting any surge.
+pub fn Step.demand(self) -> Int {
+  @after.load() + if @is_start() { Int(@device.surge) } else { 0 }
+}
+
+spec fn differ_only_in(device: Device, a: Mode, b: Mode) -> Bool {
+  every other: Device { (a.is_on(other) != b.is_on(other)) == (other == device) }
+}
+
+pub type Order {
+  pub readonly start: Mode,
+  pub readonly available: Int,
+  pub readonly steps: List<Step>,
+}
+  // No step exceeds the available power, and nor does the mode that the order starts from.
+  claim @start.load() <= @available
+  claim every step in @steps { step.demand() <= @available }
+  // Each step moves its own switch and no other, so there's no change that the power check missed.
+  claim every i, step in @steps {
+    differ_only_in(step.device, if i == 0 { @start } else { @steps[i - 1].after }, step.after)
+  }
+
+// Returns the mode once this many steps are done.
+pub fn Order.mode_after(self, count: Size) -> Mode {
+  if count == 0 { @start } else { @steps[count - 1].after }
+}
+
+pub fn Order.end(self) -> Mode { @mode_after(@steps.size) }
+
+// Says why there's no order. With `surge`, the mode would run, but that device can't be started.
+pub type Obstacle = overload | surge(Device)
+
+// Each start leaves less room for the next one's surge, so the largest surges go first.
+const start_order =
+  Device.all.filter(device => device.role != :vital).sorted_by(device => -Int(device.surge))
+
+pub fn find_order(from: Mode, to: Mode, available: Int) -> Order {
+  claim if succeeds { result.start == from and result.available == available }
+  claim if succeeds { result.end().is_within(to) and to.is_within(result.end()) }
+
+  // It doesn't give up when the new mode has room for every surge.
+  claim if from.load() <= available and has_room_for_any_surge(to, available) { succeeds }
+
+  if from.load() > available or to.load() > available { fail Obstacle.overload }
+
+  var order = Order { start: from, available, steps: [] }
+  order.switch_off_all_but(to)
+  for place, device in start_order {
+    invariant order.start == from and order.available == available and order.end().is_within(to)
+    invariant every done in 0..place {
+      order.end().is_on(start_order[done]) == to.is_on(start_order[done])
+    }
+
+    if order.end().is_on(device) or not to.is_on(device) { continue }
+    proof fewer_devices_draw_less(order.end(), to, device)
+    order.make_room_for(device, place)
+    if not order.has_room_for(device) { fail Obstacle.surge(device) }
+    order.switch_on(device)
+  }
+
+  order
+}
+
+spec fn has_room_for_any_surge(mode: Mode, available: Int) -> Bool {
+  every device: Device { mode.load() + device.surge <= available }
+}
+
+fn Order.has_room_for(self, device: Device) -> Bool {
+  @end().load() + device.draw + device.surge <= @available
+}
+
+fn Order.switch_off_all_but(edit self, kept: Mode) {
+  claim @start == old @start and @available == old @available
+  claim @end().is_within(kept)
+
+  for place, device in start_order {
+    invariant @start == old @start and @available == old @available
+    invariant every done in start_order[..place] { kept.is_on(done) or not @end().is_on(done) }
+
+    if @end().is_on(device) and not kept.is_on(device) { @switch_off(device) }
+  }
+}
+
+// Pauses devices until this one's surge fits, beginning with those that are easiest to start again.
+// They all come after its place in the start order, and so are switched back on in their turn.
+fn Order.make_room_for(edit self, device: Device, place: Size) {
+  require place < start_order.size
+  claim @start == old @start and @available == old @available
+  claim @end().is_within(old @end())
+  claim every done in 0..=place {
+    @end().is_on(start_order[done]) == (old self).end().is_on(start_order[done])
+  }
+
+  claim if old @has_room_for(device) { @has_room_for(device) }
+
+  for later in reverse place + 1..start_order.size {
+    invariant @start == old @start and @available == old @available
+    invariant @end().is_within(old @end())
+    invariant every done in 0..=place {
+      @end().is_on(start_order[done]) == (old self).end().is_on(start_order[done])
+    }
+
+    invariant if old @has_room_for(device) { @has_room_for(device) }
+
+    if @has_room_for(device) { return }
+    if @end().is_on(start_order[later]) { @switch_off(start_order[later]) }
+  }
+}
+
+fn Order.switch_off(edit self, device: Device) {
+  proved require @end().is_on(device) and device.role != :vital
+  claim @start == old @start and @available == old @available
+  claim differ_only_in(device, old @end(), @end())
+
+  @steps.push(Step { device, after: @end().with_off(device) })
+}
+
+fn Order.switch_on(edit self, device: Device) {
+  proved require not @end().is_on(device) and @has_room_for(device)
+  proved require every other: Device { not (are_rivals(device, other) and @end().is_on(other)) }
+  claim @start == old @start and @available == old @available
+  claim differ_only_in(device, old @end(), @end())
+
+  @steps.push(Step { device, after: @end().with_on(device) })
+}

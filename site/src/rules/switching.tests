@@ -1,0 +1,69 @@
+fn commands(order: Order) -> List<Text> {
+  order.steps.map(
+    step => "{if step.is_start() { "+" } else { "-" }}{step.device.name} {step.demand()}"
+  )
+}
+
+test "what goes is switched off first, and then the largest surge starts" {
+  from = Mode.of([:high_rate, :dust_counter])
+  to = Mode.of([:low_rate, :camera, :keel_heater, :dust_counter])
+  expect commands(find_order(from, to, 100_000))
+    == ["-high_rate 50030", "+camera 66870", "+low_rate 73820", "+keel_heater 75120"]
+}
+
+test "there's nothing to do between a mode and itself" {
+  mode = Mode.of([:camera])
+  expect find_order(mode, mode, mode.load()).steps.is_empty()
+}
+
+test "a heater is paused only if a surge is a milliwatt too large" {
+  from = Mode.of([:tank_heater])
+  to = from.with_on(:camera)
+  expect commands(find_order(from, to, 69_090)) == ["+camera 69090"]
+  expect commands(find_order(from, to, 69_089))
+    == ["-tank_heater 45850", "+camera 62690", "+tank_heater 63490"]
+}
+
+test "a mode that would run may be impossible to start" {
+  to = Mode.of([:camera])
+  expect find_order(Mode.of([]), to, 62_689) fails Obstacle.surge(:camera)
+  expect find_order(Mode.of([]), to, 57_089) fails Obstacle.overload
+  expect find_order(to, Mode.of([]), 57_089) fails Obstacle.overload
+}
+
+// Tries every way to move one switch at a time. Devices that neither mode uses could only add load.
+fn is_reachable(from: Mode, to: Mode, available: Int) -> Bool {
+  devices = Device.all.filter(device => from.is_on(device) or to.is_on(device))
+  var seen = Set.of([from.running()]), waiting: List<Mode> = [from]
+  while waiting.pop() is some(mode) {
+    if mode == to { return true }
+    for device in devices {
+      next = mode.flipped(device)
+      surge = if next.is_on(device) { Int(device.surge) } else { 0 }
+      if next.load() + surge > available or seen.has(next.running()) { continue }
+      seen.add(next.running())
+      waiting.push(next)
+    }
+  }
+
+  false
+}
+
+// The spare power is less than the largest surge, which is where an order is hard to find.
+type Spare = Int where 0 <= it <= 9_400
+
+test "an order is found whenever any exists" (
+  kept: List<Device>,
+  added: List<Device>,
+  spare: Spare,
+) {
+  from = Mode.of(kept)
+  to = Mode.of(kept + added)
+  available = max(from.load(), to.load()) + spare
+  order = find_order(from, to, available) catch _ {
+    expect not is_reachable(from, to, available)
+    return
+  }
+
+  expect order.end() == to
+}
