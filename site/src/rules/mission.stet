@@ -1,0 +1,78 @@
+// The flight so far: the mode that the probe has been in each year, up to the present.
+import ./downlink { bits_between }
+import ./forecast { first_failure, is_viable }
+import ./generator { Year, available_power, final_year, first_year }
+import ./mode { Mode }
+import ./switching { Order, find_order }
+
+// The mode that the team inherits: everything gathering, and only three years left.
+pub const inherited = Mode.of([
+  :high_rate, :camera, :spectrometer, :plasma_probe, :magnetometer, :ray_telescope, :dust_counter,
+  :port_heater, :keel_heater,
+])
+
+pub type Mission { pub readonly past: List<Mode>, pub readonly present: Mode }
+  // The probe has never been left in a mode that wasn't viable, and isn't in one now.
+  claim first_year + @past.size <= final_year
+  claim every age, mode in @past { is_viable(mode, first_year + age) }
+  claim is_viable(@present, first_year + @past.size)
+
+pub data NotViable {}
+
+pub fn Mission.new() -> Mission { Mission { past: [], present: inherited } }
+
+pub fn Mission.year(self) -> Year { first_year + @past.size }
+
+pub fn Mission.order_to(self, mode: Mode) -> Order {
+  claim if succeeds {
+    result.start == @present and result.available == available_power(@year())
+  }
+
+  claim if succeeds {
+    result.end().is_within(mode) and mode.is_within(result.end())
+  }
+
+  find_order(@present, mode, available_power(@year()))
+}
+
+// Puts the probe in a new mode, and returns the commands that took it there.
+pub fn Mission.switch_to(edit self, mode: Mode) -> Order {
+  claim if succeeds { @present == mode and @past == old @past } else { identical(self, old self) }
+  claim if succeeds {
+    result.start == old @present and result.available == available_power(@year())
+  }
+
+  if not is_viable(mode, @year()) { fail NotViable {} }
+  order = @order_to(mode)
+  @present = mode
+  order
+}
+
+pub fn Mission.last_good_year(self) -> Year { first_failure(@present, @year()) - 1 }
+
+// Flies on in the present mode. It stops short if the mode would give out.
+pub fn Mission.fly_to(edit self, year: Year) {
+  while @year() < year and is_viable(@present, @year() + 1) { @past.push(@present) }
+}
+
+// A run of years in one mode. Both its first year and its last are in it.
+pub data Leg { key first: Year, last: Year, mode: Mode }
+
+pub fn Leg.bits(self) -> Int { bits_between(@mode, @first, @last + 1) }
+
+// The present year counts, in the mode that the probe is in now.
+pub fn Mission.legs(self) -> List<Leg> {
+  var legs = List<Leg>()
+  for age, mode in @past + [@present] {
+    year = first_year + age
+    if legs.last()?.mode == mode {
+      legs[legs.size - 1].last = year
+    } else {
+      legs.push(Leg { first: year, last: year, mode })
+    }
+  }
+
+  legs
+}
+
+pub fn Mission.bits_sent(self) -> Int { @legs().sum(leg => leg.bits()) }
