@@ -24,23 +24,23 @@ pub type Role = vital | transmitter | instrument | heater
 // A device takes its draw while it runs, and its surge on top of that for the moment that it
 // starts. The rate is in bits a second: what an instrument gathers, or what a transmitter mode can
 // send in the first year. The transmitter's three modes are devices of which only one can run.
-pub table Device   | label: Str              | role: Role   | bay: Bay        | draw: u16 | surge: u16 | rate: u16 {
-  receiver         | "Command receiver"      | :vital       | :command        | 18_600    | 0          | 0
-  computer         | "Flight computer"       | :vital       | :command        | 27_250    | 0          | 0
-  low_rate         | "Low-rate transmitter"  | :transmitter | :radio          | 9_450     | 3_100      | 420
-  mid_rate         | "Mid-rate transmitter"  | :transmitter | :radio          | 18_900    | 6_200      | 900
-  high_rate        | "High-rate transmitter" | :transmitter | :radio          | 33_800    | 9_400      | 1_500
-  camera           | "Camera"                | :instrument  | :optics         | 11_240    | 5_600      | 520
-  spectrometer     | "Spectrometer"          | :instrument  | :optics         | 8_630     | 4_800      | 310
-  plasma_probe     | "Plasma probe"          | :instrument  | :fields         | 7_310     | 2_700      | 210
-  magnetometer     | "Magnetometer"          | :instrument  | :fields         | 3_070     | 600        | 90
-  ray_telescope    | "Ray telescope"         | :instrument  | :particles      | 5_420     | 1_900      | 130
-  dust_counter     | "Dust counter"          | :instrument  | :keel           | 4_180     | 1_200      | 60
-  optics_heater    | "Optics heater"         | :heater      | :optics         | 5_500     | 0          | 0
-  tank_heater      | "Tank heater"           | :heater      | :tank           | 6_400     | 0          | 0
-  port_heater      | "Port heater"           | :heater      | :port_jets      | 3_600     | 0          | 0
-  keel_heater      | "Keel heater"           | :heater      | :keel           | 4_400     | 0          | 0
-  starboard_heater | "Starboard heater"      | :heater      | :starboard_jets | 6_800     | 0          | 0
+pub table Device   | label: Str         | role: Role   | bay: Bay        | draw: u16 | surge: u16 | rate: u16 {
+  receiver         | "Command receiver" | :vital       | :command        | 18_600    | 0          | 0
+  computer         | "Flight computer"  | :vital       | :command        | 27_250    | 0          | 0
+  low_rate         | "Low-rate radio"   | :transmitter | :radio          | 9_450     | 3_100      | 420
+  mid_rate         | "Mid-rate radio"   | :transmitter | :radio          | 18_900    | 6_200      | 900
+  high_rate        | "High-rate radio"  | :transmitter | :radio          | 33_800    | 9_400      | 1_500
+  camera           | "Camera"           | :instrument  | :optics         | 11_240    | 5_600      | 520
+  spectrometer     | "Spectrometer"     | :instrument  | :optics         | 8_630     | 4_800      | 310
+  plasma_probe     | "Plasma probe"     | :instrument  | :fields         | 7_310     | 2_700      | 210
+  magnetometer     | "Magnetometer"     | :instrument  | :fields         | 3_070     | 600        | 90
+  ray_telescope    | "Ray telescope"    | :instrument  | :particles      | 5_420     | 1_900      | 130
+  dust_counter     | "Dust counter"     | :instrument  | :keel           | 4_180     | 1_200      | 60
+  optics_heater    | "Optics heater"    | :heater      | :optics         | 5_500     | 0          | 0
+  tank_heater      | "Tank heater"      | :heater      | :tank           | 6_400     | 0          | 0
+  port_heater      | "Port heater"      | :heater      | :port_jets      | 3_600     | 0          | 0
+  keel_heater      | "Keel heater"      | :heater      | :keel           | 4_400     | 0          | 0
+  starboard_heater | "Starboard heater" | :heater      | :starboard_jets | 6_800     | 0          | 0
 }
 
 // Returns the coldest that a device's bay may be while it runs. A heater works in any cold.

@@ -1,0 +1,50 @@
+.craft {
+  display: grid;
+  grid-template: ". dish ." "generator hull booms" ". jets ." / 125fr 650fr 125fr;
+}
+
+/* Everything in the hull is sized in ems of this font, so that it all scales together. */
+.hull { grid-area: hull; container-type: inline-size; min-width: 0 }
+
+.bays {
+  position: relative;
+  display: grid;
+  grid-template: repeat(3, 1fr) / repeat(3, minmax(0, 1fr));
+  gap: 0.5em;
+  height: 36em;
+  padding: 0.55em;
+  border-radius: 1.8em;
+  background: linear-gradient(135deg, #d9b25f, #86652a 22%, #c9a050 45%, #6f5322 70%, #b8924a);
+  box-shadow: 0 0 0 1px #0008, 0 1.5em 4em #0009;
+  font-size: 2.02cqw;
+}
+
+.bay {
+  display: flex;
+  flex-direction: column;
+  gap: 0.3em;
+  padding: 0.55em 0.8em;
+  border-radius: 0.4em;
+  background-image: radial-gradient(at 50% 40%, #ffffff14, #00000038);
+  box-shadow: inset 0 0 0 1px #0007, inset 0 0.2em 0.8em #0006;
+  transition: background-color 0.7s;
+}
+
+.bay-command { border-top-left-radius: 1.3em }
+.bay-optics { border-top-right-radius: 1.3em }
+.bay-port_jets { border-bottom-left-radius: 1.3em }
+.bay-starboard_jets { border-bottom-right-radius: 1.3em }
+
+header { display: flex; align-items: baseline; gap: 0.4em; color: #fff; line-height: 1.5 }
+
+h3 {
+  flex: 1;
+  margin: 0;
+  font-size: 0.85em;
+  font-weight: 600;
+  letter-spacing: 0.05em;
+  text-transform: uppercase;
+  white-space: nowrap;
+}
+
+.temperature { font-size: 1.35em; font-weight: 700 }

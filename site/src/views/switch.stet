@@ -1,0 +1,46 @@
+// One device's switch in the cutaway.
+import icons { Icon }
+import widgets/toasts
+import ../desk
+import ../rules/craft { Device }
+import ../wording { watts }
+
+pub view Switch(device: Device) {
+  fn press() {
+    if device.role == :vital {
+      toasts.show("{device.label} stays on. Without it, no command could reach the probe again.")
+    } else {
+      desk.flip(device)
+    }
+  }
+
+  <button
+    class="plain switch role-{device.role.name}"
+    role="switch"
+    aria-label={device.label}
+    aria-checked={desk.draft.is_on(device)}
+    on.click={press()}
+  >
+    <span class="lamp"><DeviceIcon device={device}/></span>
+    <span class="name">{device.label}</span>
+    <span class="draw">{watts(device.draw)}</span>
+  </button>
+}
+
+pub view DeviceIcon(device: Device) {
+  match device {
+    :receiver | :computer => <Icon name={icons.lock}/>
+    :low_rate => <Icon name={icons.wifi_low}/>
+    :mid_rate => <Icon name={icons.wifi_high}/>
+    :high_rate => <Icon name={icons.wifi}/>
+    :camera => <Icon name={icons.camera}/>
+    :spectrometer => <Icon name={icons.rainbow}/>
+    :plasma_probe => <Icon name={icons.activity}/>
+    :magnetometer => <Icon name={icons.magnet}/>
+    :ray_telescope => <Icon name={icons.telescope}/>
+    :dust_counter => <Icon name={icons.sparkles}/>
+    :optics_heater | :tank_heater | :port_heater | :keel_heater | :starboard_heater => <Icon
+      name={icons.flame}
+    />
+  }
+}
