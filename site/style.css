@@ -22,6 +22,7 @@
 }
 
 body {
+  min-height: 100dvh;
   background:
     radial-gradient(1px 1px at 23px 41px, #fff9, transparent) 0 0 / 211px 173px,
     radial-gradient(1px 1px at 140px 90px, #fff6, transparent) 0 0 / 307px 263px,

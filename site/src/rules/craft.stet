@@ -7,16 +7,16 @@ pub type Millidegrees = Int
 // The bays stand in three rows of three, and are listed as they're read. The leak is how many
 // milliwatts a bay loses to space for each degree that it's warmed. The waste share is how many
 // watts of the generator's waste heat reach it in the first year.
-pub table Bay    | label: Str       | leak: Int | waste_share: u8 {
-  command        | "Command"        | 430       | 0
-  radio          | "Radio"          | 260       | 2
-  optics         | "Optics"         | 190       | 5
-  particles      | "Particles"      | 190       | 12
-  tank           | "Tank"           | 40        | 6
-  fields         | "Fields"         | 140       | 5
-  port_jets      | "Port jets"      | 160       | 12
-  keel           | "Keel"           | 125       | 7
-  starboard_jets | "Starboard jets" | 155       | 7
+pub table Bay    | label: Str  | leak: Int | waste_share: u8 {
+  command        | "Command"   | 430       | 0
+  radio          | "Radio"     | 260       | 2
+  optics         | "Optics"    | 190       | 5
+  particles      | "Particles" | 190       | 12
+  tank           | "Tank"      | 40        | 6
+  fields         | "Fields"    | 140       | 5
+  port_side      | "Port"      | 160       | 12
+  keel           | "Keel"      | 125       | 7
+  starboard_side | "Starboard" | 155       | 7
 }
 
 pub type Role = vital | transmitter | instrument | heater
@@ -38,9 +38,9 @@ pub table Device   | label: Str         | role: Role   | bay: Bay        | draw:
   dust_counter     | "Dust counter"     | :instrument  | :keel           | 4_180     | 1_200      | 60
   optics_heater    | "Optics heater"    | :heater      | :optics         | 5_500     | 0          | 0
   tank_heater      | "Tank heater"      | :heater      | :tank           | 6_400     | 0          | 0
-  port_heater      | "Port heater"      | :heater      | :port_jets      | 3_600     | 0          | 0
+  port_heater      | "Port heater"      | :heater      | :port_side      | 3_600     | 0          | 0
   keel_heater      | "Keel heater"      | :heater      | :keel           | 4_400     | 0          | 0
-  starboard_heater | "Starboard heater" | :heater      | :starboard_jets | 6_800     | 0          | 0
+  starboard_heater | "Starboard heater" | :heater      | :starboard_side | 6_800     | 0          | 0
 }
 
 // Returns the coldest that a device's bay may be while it runs. A heater works in any cold.
@@ -60,9 +60,9 @@ pub const fuel_limit: Millidegrees = 5_000
 // Each line runs from the tank, through one bay, to a thruster in another. The keel is next to the
 // tank, so its line has only the one bay to cross.
 pub table FuelLine | label: Str       | through: Bay | to: Bay {
-  port_line        | "Port line"      | :particles   | :port_jets
+  port_line        | "Port line"      | :particles   | :port_side
   keel_line        | "Keel line"      | :keel        | :keel
-  starboard_line   | "Starboard line" | :fields      | :starboard_jets
+  starboard_line   | "Starboard line" | :fields      | :starboard_side
 }
 
 // The conductance is how many milliwatts cross a wall for each degree between its sides. The first
@@ -78,14 +78,14 @@ pub const walls: List<Wall> = [
   Wall { first: :radio, second: :optics, conductance: 320 },
   Wall { first: :particles, second: :tank, conductance: 360 },
   Wall { first: :tank, second: :fields, conductance: 360 },
-  Wall { first: :port_jets, second: :keel, conductance: 240 },
-  Wall { first: :keel, second: :starboard_jets, conductance: 240 },
+  Wall { first: :port_side, second: :keel, conductance: 240 },
+  Wall { first: :keel, second: :starboard_side, conductance: 240 },
   Wall { first: :command, second: :particles, conductance: 320 },
-  Wall { first: :particles, second: :port_jets, conductance: 240 },
+  Wall { first: :particles, second: :port_side, conductance: 240 },
   Wall { first: :radio, second: :tank, conductance: 440 },
   Wall { first: :tank, second: :keel, conductance: 320 },
   Wall { first: :optics, second: :fields, conductance: 280 },
-  Wall { first: :fields, second: :starboard_jets, conductance: 240 },
+  Wall { first: :fields, second: :starboard_side, conductance: 240 },
 ]
 
 pub fn devices_with_role(role: Role) -> List<Device> {

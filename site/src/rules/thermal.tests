@@ -38,7 +38,7 @@ test "a device warms every bay, and its own the most" {
 test "a line is as cold as the coldest bay on its way" {
   // With only the port heater on, the tank is the coldest part of the port line.
   mode = Mode.of([:port_heater])
-  expect temperature(mode, 2071, :tank) < temperature(mode, 2071, :port_jets)
+  expect temperature(mode, 2071, :tank) < temperature(mode, 2071, :port_side)
   expect line_temperature(mode, 2071, :port_line) == temperature(mode, 2071, :tank)
 
   heated = Mode.of([:tank_heater, :starboard_heater])

@@ -15,7 +15,7 @@
   padding: 0.55em;
   border-radius: 1.8em;
   background: linear-gradient(135deg, #d9b25f, #86652a 22%, #c9a050 45%, #6f5322 70%, #b8924a);
-  box-shadow: 0 0 0 1px #0008, 0 1.5em 4em #0009;
+  box-shadow: 0 0 0 1px #0008;
   font-size: 2.02cqw;
 }
 
@@ -32,8 +32,12 @@
 
 .bay-command { border-top-left-radius: 1.3em }
 .bay-optics { border-top-right-radius: 1.3em }
-.bay-port_jets { border-bottom-left-radius: 1.3em }
-.bay-starboard_jets { border-bottom-right-radius: 1.3em }
+.bay-port_side { border-bottom-left-radius: 1.3em }
+.bay-starboard_side { border-bottom-right-radius: 1.3em }
+
+/* These leave room for a fuel line to pass. */
+.bay-port_side { padding-left: 1.2em }
+.bay-keel, .bay-starboard_side { padding-right: 1.3em }
 
 header { display: flex; align-items: baseline; gap: 0.4em; color: #fff; line-height: 1.5 }
 

@@ -3,13 +3,21 @@ import ../desk
 import ../rules/craft { Bay, Device }
 import ../rules/thermal { temperature }
 import ../wording { degrees }
+import ./exterior { Booms, Dish, Generator, Jets }
+import ./plumbing { FuelLines, HeatArrows }
 import ./switch { Switch }
 
 pub view Cutaway() {
   <section class="craft" aria-label="Cutaway of the probe">
+    <Dish/>
+    <Generator/>
+    <Booms/>
+    <Jets/>
     <div class="hull">
       <div class="bays">
         for bay in Bay.all { <Compartment bay={bay}/> }
+        <FuelLines/>
+        <HeatArrows/>
       </div>
     </div>
   </section>

@@ -27,3 +27,29 @@ test "the receiver stays on when it's pressed, and says why" {
   expect tab.attribute("Command receiver", "aria-checked") == "true"
   expect tab.has_text(css(".toast"), "Command receiver stays on.")
 }
+
+test "a fuel line frosts over when the instruments beside it go off" {
+  tab = open_tab("/")
+  expect tab.texts(css(".gauge")) == ["Port line 23.6°", "Keel line 25.7°", "Starboard line 11.6°"]
+  expect tab.count(css(".frozen")) == 0
+  tab.click("Camera")
+  tab.click("Plasma probe")
+  expect tab.texts(css(".gauge.frozen")) == ["Starboard line 0.6° (too cold)"]
+  expect tab.count(css(".pipes .frozen")) == 1 and tab.count(css(".jets .frozen")) == 1
+}
+
+test "heat is drawn running from the warmer bay to the colder" {
+  tab = open_tab("/")
+  expect (tab.attribute(css(".arrow-optics-fields"), "style") else "").contains("rotate: 90deg")
+  tab.click("Camera")
+  expect (tab.attribute(css(".arrow-optics-fields"), "style") else "").contains("rotate: 270deg")
+}
+
+test "the dish and the booms follow the switches" {
+  tab = open_tab("/")
+  expect (tab.count(css(".wave")), tab.count(css(".booms .lit"))) == (3, 4)
+  tab.click("Low-rate radio")
+  tab.click("Magnetometer")
+  expect (tab.count(css(".wave")), tab.count(css(".booms .lit"))) == (1, 3)
+  expect tab.texts(css(".generator .output")) == ["132.4 W"]
+}
