@@ -1,15 +1,53 @@
 // Puts the rules' figures into words.
+import ./rules/craft { cold_limit, fuel_limit }
+import ./rules/forecast { Fault }
+import ./rules/generator { Year, available_power }
+import ./rules/mode { Mode }
+import ./rules/thermal { line_temperature, temperature }
 
-pub fn watts(milliwatts: Int) -> Text { "{tenths((milliwatts + 50).floor_div(100))} W" }
+pub fn watts(power: Int) -> Text { "{tenths((power + 50).floor_div(100))} W" }
+
+pub fn milliwatts(power: Int) -> Text { "{sign(power)}{power.abs().with_commas()} mW" }
 
 // This rounds down, so that a line just under its limit never reads as if it had reached it.
 pub fn degrees(millidegrees: Int) -> Text { "{tenths(millidegrees.floor_div(100))}°" }
 
+pub fn temperature_change(millidegrees: Int) -> Text {
+  "{if millidegrees < 0 { "▼" } else { "▲" }}{tenths((millidegrees.abs() + 50) / 100)}"
+}
+
+pub fn bit_rate(rate: Int) -> Text { "{rate.with_commas()} bit/s" }
+
+pub fn years(count: Int) -> Text { count.with_noun("year", "years") }
+
+pub fn lifetime(count: Int) -> Text {
+  if count == 0 { "Not viable" } else { "Lasts {years(count)}" }
+}
+
+pub fn describe_fault(fault: Fault, mode: Mode, year: Year) -> Text {
+  match fault {
+    :power => "The generator is {milliwatts(mode.load() - available_power(year))} short."
+    :cold_line(line) => too_cold(line.label, line_temperature(mode, year, line), fuel_limit)
+    :cold_device(device) => {
+      limit = cold_limit(device) else panic("only a device with a limit can be too cold")
+      too_cold(device.label, temperature(mode, year, device.bay), limit)
+    }
+  }
+}
+
+fn too_cold(label: Str, settled: Int, limit: Int) -> Text {
+  "The {label.lower_ascii()} is at {degrees(settled)}, below its limit of {degrees(limit)}."
+}
+
+fn sign(number: Int) -> Str {
+  if number < 0 { "−" } else { "" }
+}
+
 fn tenths(count: Int) -> Text {
-  sign = if count < 0 { "−" } else { "" }
-  "{sign}{(count.abs() / 10).with_commas()}.{count.abs() % 10}"
+  "{sign(count)}{(count.abs() / 10).with_commas()}.{count.abs() % 10}"
 }
 
 expect watts(9_450) == "9.5 W"
+expect milliwatts(-1_169) == "−1,169 mW"
 expect degrees(4_999) == "4.9°"
 expect degrees(-1) == "−0.1°"

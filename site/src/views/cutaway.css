@@ -52,3 +52,8 @@ h3 {
 }
 
 .temperature { font-size: 1.35em; font-weight: 700 }
+
+.change { padding: 0 0.35em; border-radius: 0.35em; color: #ffe0c7; font-size: 0.85em; font-weight: 600; white-space: nowrap }
+.change.colder { color: #cdeeff }
+.change.supposed { background: #ffd3b0; color: #3a1a05 }
+.change.supposed.colder { background: #cdeeff; color: #0b3a63 }

@@ -2,7 +2,7 @@
 import ../desk
 import ../rules/craft { Bay, Device }
 import ../rules/thermal { temperature }
-import ../wording { degrees }
+import ../wording { degrees, temperature_change }
 import ./exterior { Booms, Dish, Generator, Jets }
 import ./plumbing { FuelLines, HeatArrows }
 import ./switch { Switch }
@@ -25,6 +25,11 @@ pub view Cutaway() {
 
 view Compartment(bay: Bay) {
   live settled = temperature(desk.draft, desk.year, bay)
+  live change = match desk.eyed {
+    some(device) => temperature(desk.draft.flipped(device), desk.year, bay) - @settled
+    none => @settled - temperature(desk.mission.present, desk.year, bay)
+  }
+
   live color = heat_color(@settled)
 
   <div
@@ -35,6 +40,11 @@ view Compartment(bay: Bay) {
   >
     <header>
       <h3>{bay.label}</h3>
+      if @change.abs() >= 50 {
+        <span class="change" class.colder={@change < 0} class.supposed={desk.eyed is not none}>
+          {temperature_change(@change)}
+        </span>
+      }
       <span class="temperature">{degrees(@settled)}</span>
     </header>
     for device in Device.all if device.bay == bay { <Switch device={device}/> }

@@ -20,6 +20,10 @@ pub view Switch(device: Device) {
     aria-label={device.label}
     aria-checked={desk.draft.is_on(device)}
     on.click={press()}
+    on.pointerenter={if not event.touch { desk.eye(device) }}
+    on.pointerleave={desk.eye(none)}
+    on.focus={desk.eye(device)}
+    on.blur={desk.eye(none)}
   >
     <span class="lamp"><DeviceIcon device={device}/></span>
     <span class="name">{device.label}</span>

@@ -1,0 +1,35 @@
+// The line under the cutaway, which says what the switch under the pointer would do.
+import ../desk
+import ../rules/craft { Device }
+import ../rules/downlink { sent }
+import ../rules/forecast { years_it_lasts }
+import ../wording { bit_rate, watts, years }
+
+pub view Caption() {
+  <p class="caption">
+    if desk.eyed is some(device) {
+      <WhatIf device={device}/>
+    } else if desk.is_changed {
+      "▲ and ▼ show how each bay differs from the present mode, in °C."
+    } else {
+      <b>"Press a switch."</b>
+      " Whatever you turn off saves power, and stops warming its neighbors."
+    }
+  </p>
+}
+
+view WhatIf(device: Device) {
+  live flipped = desk.draft.flipped(device)
+  live saving = desk.draft.load() - @flipped.load()
+  live lasts = years_it_lasts(@flipped, desk.year)
+
+  if device.role == :vital {
+    <b>{device.label}</b>
+    " is never switched off."
+  } else {
+    <b>"{device.label} {if @flipped.is_on(device) { "on" } else { "off" }}"</b>
+    " would {if @saving > 0 { "save" } else { "cost" }} {watts(@saving.abs())}, "
+    "send home {bit_rate(sent(@flipped, desk.year))}, and "
+    if @lasts == 0 { <b class="alarm">"not be viable."</b> } else { <b>"last {years(@lasts)}."</b> }
+  }
+}

@@ -1,0 +1,44 @@
+import test_tabs { css, open_tab }
+
+with test_tabs
+
+test "the inherited mode runs out of power in 2074" {
+  tab = open_tab("/")
+  expect tab.texts(css(".verdict .eyebrow")) == ["The present mode · viable through 2073"]
+  expect tab.texts(css(".verdict h2")) == ["Lasts 3 years"]
+  expect tab.texts(css(".faults li")) == ["2074 The generator is 1,169 mW short."]
+}
+
+test "a draft is compared with the present mode" {
+  tab = open_tab("/")
+  tab.click("Camera")
+  expect tab.texts(css(".verdict .eyebrow")) == ["Your draft · viable through 2078"]
+  expect tab.texts(css(".headline > *")) == ["Lasts 8 years", "5 years more than the present mode"]
+  expect tab.texts(css(".faults li"))
+    == ["2079 The starboard line is at 4.8°, below its limit of 5.0°."]
+  expect tab.texts(css(".bay-optics .change, .bay-starboard_side .change")) == ["▼20.2", "▼4.8"]
+}
+
+test "a mode that chills a line isn't called viable, though it has power to spare" {
+  tab = open_tab("/")
+  tab.click("Camera")
+  tab.click("Plasma probe")
+  expect tab.texts(css(".verdict .eyebrow, .headline > *")) == ["Your draft", "Not viable"]
+  expect tab.texts(css(".faults li"))
+    == ["2071 The starboard line is at 0.6°, below its limit of 5.0°."]
+}
+
+test "pointing at a switch shows what it would do, and changes nothing" {
+  tab = open_tab("/")
+  tab.hover("Camera")
+  expect tab.texts(css(".caption"))
+    == ["Camera off would save 11.2 W, send home 800 bit/s, and last 8 years."]
+  expect tab.texts(css(".bay-optics .supposed")) == ["▼20.2"]
+  tab.hover("Tank heater")
+  expect tab.texts(css(".caption"))
+    == ["Tank heater on would cost 6.4 W, send home 1,320 bit/s, and not be viable."]
+  expect tab.texts(css(".bay-tank .supposed")) == ["▲8.5"]
+  tab.hover(css(".verdict"))
+  expect tab.count(css(".change")) == 0
+  expect tab.texts(css(".verdict h2")) == ["Lasts 3 years"]
+}
