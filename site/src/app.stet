@@ -1,6 +1,8 @@
 import widgets/toasts
 import ./views/caption { Caption }
 import ./views/cutaway { Cutaway }
+import ./views/look_ahead { LookAhead }
+import ./views/outlook { Outlook }
 import ./views/verdict { Verdict }
 
 view Page() {
@@ -9,8 +11,12 @@ view Page() {
       <div class="stage">
         <Cutaway/>
         <Caption/>
+        <LookAhead/>
       </div>
-      <aside class="console"><Verdict/></aside>
+      <aside class="console">
+        <Verdict/>
+        <Outlook/>
+      </aside>
     </main>
     <toasts.ToastList/>
   </div>

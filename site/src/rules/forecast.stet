@@ -36,6 +36,22 @@ pub fn is_viable(mode: Mode, year: Year) -> Bool {
     and not Device.all.any(device => is_device_too_cold(mode, year, device))
 }
 
+// Returns how many millidegrees a line could lose before it's too cold.
+pub fn line_margin(mode: Mode, year: Year, line: FuelLine) -> Int {
+  claim (result < 0) == is_line_too_cold(mode, year, line)
+
+  line_temperature(mode, year, line) - fuel_limit
+}
+
+// Returns the running device that's nearest to its cold limit, and its margin in millidegrees.
+pub fn tightest_device(mode: Mode, year: Year) -> (Device, Int) {
+  margins = mode.running().filter_map(device => {
+    (device, temperature(mode, year, device.bay) - try cold_limit(device))
+  })
+
+  margins.min_by(((_, margin)) => margin) else panic("the receiver is always running")
+}
+
 // Lists all that's wrong with a mode in a year.
 pub fn faults(mode: Mode, year: Year) -> List<Fault> {
   claim result.is_empty() == is_viable(mode, year)

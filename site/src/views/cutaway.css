@@ -1,4 +1,5 @@
 .craft {
+  position: relative;
   display: grid;
   grid-template: ". dish ." "generator hull booms" ". jets ." / 125fr 650fr 125fr;
 }
@@ -57,3 +58,6 @@ h3 {
 .change.colder { color: #cdeeff }
 .change.supposed { background: #ffd3b0; color: #3a1a05 }
 .change.supposed.colder { background: #cdeeff; color: #0b3a63 }
+
+.stamp { position: absolute; top: 0.5rem; left: 0; margin: 0; color: var(--faint); font-size: 0.85rem }
+.stamp b { display: block; color: var(--ink); font-size: 2rem; line-height: 1.1 }

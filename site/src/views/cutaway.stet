@@ -9,6 +9,9 @@ import ./switch { Switch }
 
 pub view Cutaway() {
   <section class="craft" aria-label="Cutaway of the probe">
+    if desk.shown_year > desk.year {
+      <p class="stamp">"Forecast for " <b>{desk.shown_year}</b></p>
+    }
     <Dish/>
     <Generator/>
     <Booms/>
@@ -24,10 +27,10 @@ pub view Cutaway() {
 }
 
 view Compartment(bay: Bay) {
-  live settled = temperature(desk.draft, desk.year, bay)
+  live settled = temperature(desk.draft, desk.shown_year, bay)
   live change = match desk.eyed {
-    some(device) => temperature(desk.draft.flipped(device), desk.year, bay) - @settled
-    none => @settled - temperature(desk.mission.present, desk.year, bay)
+    some(device) => temperature(desk.draft.flipped(device), desk.shown_year, bay) - @settled
+    none => @settled - temperature(desk.mission.present, desk.shown_year, bay)
   }
 
   live color = heat_color(@settled)

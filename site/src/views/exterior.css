@@ -23,6 +23,8 @@ svg { display: block; width: 100%; overflow: visible }
 text { fill: var(--faint); font-size: 13px; text-anchor: middle }
 .output { fill: var(--power); font-size: 19px; font-weight: 700 }
 
+.overload { fill: var(--alarm); font-size: 15px; font-weight: 700 }
+
 .sensor { fill: #3a455e; transition: fill 0.3s }
 .beam { fill: var(--data); opacity: 0; mask: linear-gradient(90deg, #000, #0000); transition: opacity 0.3s }
 .lit .sensor { fill: var(--data); filter: drop-shadow(0 0 5px var(--data)) }

@@ -1,7 +1,7 @@
 // The parts of the probe that are outside its hull. They only echo what the bays already say.
 import ../desk
 import ../rules/craft { Device, FuelLine }
-import ../rules/forecast { is_line_too_cold }
+import ../rules/forecast { is_line_too_cold, is_short_of_power }
 import ../rules/generator { available_power, first_year }
 import ../wording { watts }
 
@@ -31,7 +31,7 @@ pub view Dish() {
 }
 
 pub view Generator() {
-  live power = available_power(desk.year)
+  live power = available_power(desk.shown_year)
   live strength = F64(@power) / F64(available_power(first_year))
 
   <svg class="generator" viewBox="0 0 125 472" aria-hidden="true">
@@ -44,6 +44,9 @@ pub view Generator() {
     }
     <text x="47" y="350">"Generator"</text>
     <text class="output" x="47" y="372">{watts(@power)}</text>
+    if is_short_of_power(desk.draft, desk.shown_year) {
+      <text class="overload" x="47" y="392">"Overloaded"</text>
+    }
   </svg>
 }
 
@@ -81,7 +84,7 @@ pub view Jets() {
       x = 650 * (2 * i + 1) / 6
       <path
         class="metal"
-        class.frozen={is_line_too_cold(desk.draft, desk.year, line)}
+        class.frozen={is_line_too_cold(desk.draft, desk.shown_year, line)}
         d="M{x - 12} 0 h24 v6 h-7 q12 10 14 26 h-38 q2 -16 14 -26 h-7 z"
       />
     }

@@ -15,7 +15,7 @@ table route(line: FuelLine) -> Str {
 pub view FuelLines() {
   <svg class="pipes" viewBox="0 0 600 480" preserveAspectRatio="none" aria-hidden="true">
     for line in FuelLine.all {
-      <g class.frozen={is_line_too_cold(desk.draft, desk.year, line)}>
+      <g class.frozen={is_line_too_cold(desk.draft, desk.shown_year, line)}>
         <path class="casing" d={route(line)}/>
         <path class="fuel" d={route(line)}/>
       </g>
@@ -26,11 +26,11 @@ pub view FuelLines() {
 }
 
 view LineGauge(line: FuelLine) {
-  live is_cold = is_line_too_cold(desk.draft, desk.year, line)
+  live is_cold = is_line_too_cold(desk.draft, desk.shown_year, line)
 
   <p class="gauge gauge-{line.name}" class.frozen={@is_cold}>
     "{line.label} "
-    <b>{degrees(line_temperature(desk.draft, desk.year, line))}</b>
+    <b>{degrees(line_temperature(desk.draft, desk.shown_year, line))}</b>
     if @is_cold { <span class="sr-only">" (too cold)"</span> }
   </p>
 }
@@ -43,7 +43,7 @@ pub view HeatArrows() {
 }
 
 view HeatArrow(wall: Wall) {
-  live flow = heat_flow(desk.draft, desk.year, wall)
+  live flow = heat_flow(desk.draft, desk.shown_year, wall)
 
   // The arrow sits halfway between the middles of its two bays.
   (first, second) = (Int(wall.first), Int(wall.second))

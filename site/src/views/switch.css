@@ -24,6 +24,7 @@
 .role-vital { --lit: #aab6cc; cursor: not-allowed }
 
 .switch[aria-checked="true"] { border: 1px solid #0000; background: #0b1020e6; color: #fff }
+.switch.frozen { --lit: var(--frost); background: #dff3ff; box-shadow: 0 0 1em var(--frost); color: #0b3a63 }
 .switch:hover { border-color: var(--lit) }
 
 .lamp {

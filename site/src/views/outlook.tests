@@ -1,0 +1,59 @@
+import test_tabs { BrowserTab, css, open_tab }
+
+with test_tabs
+
+// Returns the first, the eleventh and the last point of a line, which are 2071, 2081 and 2095.
+fn sample(tab: BrowserTab, line: Str) -> List<Text> {
+  drawn = tab.attribute(css("polyline.{line}"), "points") else panic("there's no such line")
+  points = drawn.words().list()
+  [points[0], points[10], points[24]]
+}
+
+test "the figures are those of the draft, in the year that's looked at" {
+  tab = open_tab("/")
+  tab.click("Camera")
+  tab.type("Look ahead", "2081")
+  expect tab.texts(css(".readout")) == [
+    "Load 116.3 W Generator 112.8 W",
+    "Port +12.7° Keel +13.9° Starboard −0.7° Spectrometer +10.7°",
+    "Gathered 800 Link 1,148 Sent home 800 Lost 0",
+  ]
+  tab.click("Low-rate radio")
+  expect tab.texts(css(".readout"))[2] == "Gathered 800 Link 321 Sent home 321 Lost 479"
+}
+
+test "each line is drawn from its own figures" {
+  tab = open_tab("/")
+  expect sample(tab, "available") == ["0.0,12.7", "41.7,45.3", "100.0,86.0"]
+  expect sample(tab, "load") == ["0.0,20.8", "41.7,20.8", "100.0,20.8"]
+  expect sample(tab, "port_line") == ["0.0,31.4", "41.7,39.9", "100.0,51.8"]
+  expect sample(tab, "keel_line") == ["0.0,25.8", "41.7,33.3", "100.0,43.9"]
+  expect sample(tab, "starboard_line") == ["0.0,64.8", "41.7,71.8", "100.0,81.6"]
+  expect sample(tab, "equipment") == ["0.0,3.6", "41.7,8.6", "100.0,15.5"]
+  expect sample(tab, "gathered") == ["0.0,17.5", "41.7,17.5", "100.0,17.5"]
+  expect sample(tab, "capacity") == ["0.0,6.3", "41.7,28.3", "100.0,48.1"]
+  expect sample(tab, "sent") == ["0.0,17.5", "41.7,28.3", "100.0,48.1"]
+}
+
+test "looking ahead ages the cutaway, and leaves the verdict alone" {
+  tab = open_tab("/")
+  tab.click("Camera")
+  expect (tab.count(css(".years .viable")), tab.count(css(".stamp"))) == (8, 0)
+  tab.type("Look ahead", "2078")
+  expect tab.count(css(".gauge.frozen")) == 0
+  tab.type("Look ahead", "2079")
+  expect tab.texts(css(".gauge.frozen b, .generator .output, .stamp b"))
+    == ["2079", "116.6 W", "4.8°"]
+  expect tab.texts(css(".verdict h2")) == ["Lasts 8 years"]
+}
+
+test "the cutaway marks a cold instrument and an overloaded generator" {
+  tab = open_tab("/")
+  tab.type("Look ahead", "2073")
+  expect tab.count(css(".overload, .switch.frozen")) == 0
+  tab.type("Look ahead", "2074")
+  expect tab.is_visible("Overloaded")
+  tab.click("High-rate radio")
+  tab.click("Spectrometer")
+  expect tab.texts(css(".switch.frozen .name")) == ["Camera"]
+}
