@@ -7,12 +7,3 @@ main {
   align-items: start;
 }
 
-.console {
-  display: grid;
-  grid-template-columns: minmax(0, 1fr);
-  gap: 0.9rem;
-  padding: 1.1rem 1.25rem 1.25rem;
-  border: 1px solid var(--rule);
-  border-radius: 14px;
-  background: var(--panel);
-}

@@ -1,22 +1,20 @@
 import widgets/toasts
 import ./views/caption { Caption }
+import ./views/side_panel { SidePanel }
 import ./views/cutaway { Cutaway }
 import ./views/look_ahead { LookAhead }
-import ./views/outlook { Outlook }
-import ./views/verdict { Verdict }
+import ./views/masthead { Masthead }
 
 view Page() {
   <div class="dark page">
+    <Masthead/>
     <main>
       <div class="stage">
         <Cutaway/>
         <Caption/>
         <LookAhead/>
       </div>
-      <aside class="console">
-        <Verdict/>
-        <Outlook/>
-      </aside>
+      <SidePanel/>
     </main>
     <toasts.ToastList/>
   </div>

@@ -3,6 +3,7 @@ import ./rules/craft { cold_limit, fuel_limit }
 import ./rules/forecast { Fault }
 import ./rules/generator { Year, available_power }
 import ./rules/mode { Mode }
+import ./rules/switching { Obstacle, Order }
 import ./rules/thermal { line_temperature, temperature }
 
 pub fn watts(power: Int) -> Text { "{tenths((power + 50).floor_div(100))} W" }
@@ -17,6 +18,8 @@ pub fn temperature_change(millidegrees: Int) -> Text {
 }
 
 pub fn bit_rate(rate: Int) -> Text { "{rate.with_commas()} bit/s" }
+
+pub fn gigabits(bits: Int) -> Text { "{tenths((bits + 50_000_000) / 100_000_000)} Gbit" }
 
 pub fn years(count: Int) -> Text { count.with_noun("year", "years") }
 
@@ -33,6 +36,27 @@ pub fn describe_fault(fault: Fault, mode: Mode, year: Year) -> Text {
       too_cold(device.label, temperature(mode, year, device.bay), limit)
     }
   }
+}
+
+pub fn describe_obstacle(obstacle: Obstacle) -> Text {
+  match obstacle {
+    :overload => "This mode takes more power than there is, so no order of switching can reach it."
+    :surge(device) => "There's too little power for the {device.label.lower_ascii()}'s start-up surge, even with other devices paused."
+  }
+}
+
+// A device that's on at both ends of an order has a step only because it was paused.
+pub fn describe_step(order: Order, index: Size) -> Text {
+  step = order.steps[index]
+  is_kept = order.start.is_on(step.device) and order.end().is_on(step.device)
+  "{verb(is_kept, step.is_start())} the {step.device.label.lower_ascii()}"
+}
+
+table verb(is_kept: Bool, is_start: Bool) -> Str {
+  false | false => "Switch off"
+  false | true  => "Switch on"
+  true  | false => "Pause"
+  true  | true  => "Resume"
 }
 
 fn too_cold(label: Str, settled: Int, limit: Int) -> Text {

@@ -19,7 +19,7 @@ pub view Caption() {
 }
 
 view WhatIf(device: Device) {
-  live flipped = desk.draft.flipped(device)
+  live flipped = desk.draft_if_pressed(device)
   live saving = desk.draft.load() - @flipped.load()
   live lasts = years_it_lasts(@flipped, desk.year)
 

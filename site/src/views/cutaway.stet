@@ -29,7 +29,7 @@ pub view Cutaway() {
 view Compartment(bay: Bay) {
   live settled = temperature(desk.draft, desk.shown_year, bay)
   live change = match desk.eyed {
-    some(device) => temperature(desk.draft.flipped(device), desk.shown_year, bay) - @settled
+    some(device) => temperature(desk.draft_if_pressed(device), desk.shown_year, bay) - @settled
     none => @settled - temperature(desk.mission.present, desk.shown_year, bay)
   }
 

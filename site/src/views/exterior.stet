@@ -19,7 +19,7 @@ pub view Dish() {
     <ellipse class="rim" cx="325" cy="72" rx="190" ry="11"/>
     <path class="strut" d="M235 76 L325 44 L415 76 M325 78 V44"/>
     <circle class="metal" cx="325" cy="44" r="6"/>
-    for wave in 1..=wave_count(desk.draft.transmitter()) {
+    for wave in 1..=wave_count(desk.switches.transmitter()) {
       reach = 8 + 11 * wave
       <path
         class="wave"
@@ -52,23 +52,23 @@ pub view Generator() {
 
 pub view Booms() {
   <svg class="booms" viewBox="0 0 125 472" aria-hidden="true">
-    <g class.lit={desk.draft.is_on(:camera)}>
+    <g class.lit={desk.switches.is_on(:camera)}>
       <path class="beam" d="M56 46 L125 22 V90 L56 66 Z"/>
       <rect class="metal" x="0" y="44" width="38" height="24" rx="2"/>
       <path class="metal" d="M36 42 L54 37 V75 L36 70 Z"/>
       <rect class="sensor" x="53" y="41" width="5" height="30" rx="2"/>
     </g>
-    <g class.lit={desk.draft.is_on(:spectrometer)}>
+    <g class.lit={desk.switches.is_on(:spectrometer)}>
       <path class="beam" d="M34 96 L110 88 V122 L34 110 Z"/>
       <rect class="metal" x="0" y="93" width="30" height="20" rx="2"/>
       <rect class="sensor" x="29" y="95" width="5" height="16" rx="2"/>
     </g>
-    <g class.lit={desk.draft.is_on(:plasma_probe)}>
+    <g class.lit={desk.switches.is_on(:plasma_probe)}>
       <path class="strut" d="M0 210 H14 M14 210 L92 166 M14 210 L100 206"/>
       <circle class="sensor" cx="92" cy="166" r="4"/>
       <circle class="sensor" cx="100" cy="206" r="4"/>
     </g>
-    <g class.lit={desk.draft.is_on(:magnetometer)}>
+    <g class.lit={desk.switches.is_on(:magnetometer)}>
       <path
         class="strut"
         d="M0 240 L104 290 L0 264 L20 250 L24 270 L44 261 L48 276 L66 272 L70 281"

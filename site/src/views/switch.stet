@@ -13,7 +13,7 @@ pub view Switch(device: Device) {
     if device.role == :vital {
       toasts.show("{device.label} stays on. Without it, no command could reach the probe again.")
     } else {
-      desk.flip(device)
+      desk.press(device)
     }
   }
 
@@ -22,7 +22,7 @@ pub view Switch(device: Device) {
     class.frozen={@is_cold}
     role="switch"
     aria-label={device.label}
-    aria-checked={desk.draft.is_on(device)}
+    aria-checked={desk.switches.is_on(device)}
     on.click={press()}
     on.pointerenter={if not event.touch { desk.eye(device) }}
     on.pointerleave={desk.eye(none)}

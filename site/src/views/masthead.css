@@ -1,0 +1,9 @@
+.masthead { display: flex; flex-wrap: wrap; align-items: center; gap: 0.6rem 2rem; padding: 1rem 0 }
+
+hgroup { flex: 1 1 20rem }
+h1 { margin: 0; font-size: 1.5rem; font-weight: 700; letter-spacing: 0.28em; line-height: 1.2; text-transform: uppercase }
+hgroup p { margin: 0; color: var(--faint) }
+
+.standing { display: flex; gap: 2rem; margin: 0 }
+dd { margin: 0; font-size: 1.3rem; font-weight: 700; line-height: 1.2; white-space: nowrap }
+.total { color: var(--data) }

@@ -1,0 +1,75 @@
+import test_tabs { css, open_tab, wait }
+
+with test_tabs
+
+test "the order frees power before it spends any" {
+  tab = open_tab("/")
+  tab.click("Switching order")
+  expect tab.has_text(css(".empty"), "There's nothing to switch yet.")
+  tab.click("Starboard heater")
+  tab.click("Mid-rate radio")
+  expect tab.texts(css(".budget b")) == ["132,400 mW", "127,500 mW"]
+  expect tab.texts(css(".command")) == [
+    "Switch off the high-rate radio",
+    "Switch on the mid-rate radio",
+    "Switch on the starboard heater",
+  ]
+  expect tab.texts(css(".demand")) == ["93,700 mW", "118,800 mW", "119,400 mW"]
+  expect tab.texts(css(".spare")) == ["38,700 mW spare", "13,600 mW spare", "13,000 mW spare"]
+  expect tab.attribute(css("li:nth-child(2) .bar"), "viewBox") == "0 0 1324 10"
+  expect tab.attribute(css("li:nth-child(2) .steady"), "width") == "1126"
+  expect tab.attribute(css("li:nth-child(2) .surge"), "width") == "62"
+}
+
+test "a heater is paused to make room for the camera's surge" {
+  tab = open_tab("/")
+  tab.click("Camera")
+  tab.click("Send to probe")
+  wait(1s)
+  tab.click("Camera")
+  expect tab.texts(css(".command"))
+    == ["Pause the keel heater", "Switch on the camera", "Resume the keel heater"]
+  expect tab.texts(css(".demand")) == ["111,860 mW", "128,700 mW", "127,500 mW"]
+}
+
+test "there's no order to a mode that takes too much power" {
+  tab = open_tab("/")
+  tab.click("Tank heater")
+  tab.click("Switching order")
+  expect tab.has_text(css(".empty"), "takes more power than there is")
+  expect tab.is_disabled("Send to probe")
+}
+
+test "sending plays each step on the cutaway" {
+  tab = open_tab("/")
+  tab.click("Mid-rate radio")
+  tab.click("Send to probe")
+  expect tab.texts(css(".bay-radio [aria-checked=true] .name")) == ["High-rate radio"]
+  expect tab.texts(css("li.next .command")) == ["Switch off the high-rate radio"]
+  wait(1s)
+  expect tab.count(css(".bay-radio [aria-checked=true]")) == 0
+  expect tab.is_disabled("Fly a year")
+  wait(1s)
+  expect tab.texts(css(".bay-radio [aria-checked=true] .name")) == ["Mid-rate radio"]
+  expect tab.count(css("li.done")) == 2 and not tab.is_disabled("Fly a year")
+}
+
+test "a press during the replay starts from the mode that was sent" {
+  tab = open_tab("/")
+  tab.click("Mid-rate radio")
+  tab.click("Send to probe")
+  tab.click("Tank heater")
+  wait(5s)
+  expect tab.texts(css(".command")) == ["Switch on the tank heater"]
+  expect tab.texts(css(".bay-radio [aria-checked=true] .name")) == ["Mid-rate radio"]
+  expect tab.count(css("li.done")) == 0
+}
+
+test "a switch that the replay hasn't reached moves from where it's shown" {
+  tab = open_tab("/")
+  tab.click("Camera")
+  tab.click("Send to probe")
+  expect tab.attribute("Camera", "aria-checked") == "true"
+  tab.click("Camera")
+  expect tab.attribute("Camera", "aria-checked") == "false"
+}

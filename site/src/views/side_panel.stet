@@ -1,0 +1,41 @@
+// The panel beside the cutaway.
+import widgets/tabs
+import ../desk
+import ./commands { Commands }
+import ./order { SwitchingOrder }
+import ./outlook { Outlook }
+import ./verdict { Verdict }
+
+table Topic | label: Str {
+  outlook   | "Outlook"
+  order     | "Switching order"
+}
+
+pub view SidePanel() {
+  var topic = Topic.outlook
+
+  fn send() {
+    desk.send_draft()
+    @topic = :order
+  }
+
+  <aside class="side-panel" aria-label="Forecast and commands">
+    <Verdict/>
+    <Commands on.send={send()}/>
+    <tabs.Tabs
+      id="topics"
+      aria-label="Topics"
+      items={Topic.all}
+      selected={@topic}
+      on.select={@topic = value}
+    >
+      view label(item) { {item.label} }
+    </tabs.Tabs>
+    <tabs.Panel id="topics" class="topic">
+      match @topic {
+        :outlook => <Outlook/>
+        :order => <SwitchingOrder/>
+      }
+    </tabs.Panel>
+  </aside>
+}
