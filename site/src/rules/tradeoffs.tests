@@ -1,0 +1,59 @@
+import ./forecast { is_viable, years_it_lasts }
+import ./generator { available_power }
+import ./mission { Mission, inherited }
+import ./switching { find_order }
+
+fn all_modes() -> List<Mode> { payloads().flat_map(heater_choices) }
+
+test "the search covers every mode once" {
+  expect Set.of(all_modes().map(mode => mode.running())).size == 4 * 64 * 32
+}
+
+// The figures come from a separate model, which solved the heat balance exactly.
+test "the best offers trade years for data" {
+  expect best_offers(2071).map(it => (it.years, it.rate)) == [
+    (5, 1_320), (6, 1_260), (8, 1_190), (9, 1_050), (10, 980), (16, 900), (17, 580), (18, 490),
+    (20, 420), (22, 0),
+  ]
+  expect last_possible_year == 2092
+  expect best_offers(2093).is_empty()
+}
+
+test "no mode beats the best offers, and each lasts as long as it says" (
+  devices: List<Device>,
+  year: Year,
+) {
+  mode = Mode.of(devices)
+  best = best_offers(year)
+  expect best.all(it => it.years == years_it_lasts(it.mode, year))
+  if is_viable(mode, year) {
+    expect best.any(it => it.years >= years_it_lasts(mode, year) and it.rate >= sent(mode, year))
+  }
+}
+
+test "the inherited payload lasts longest with no heaters" {
+  best = with_best_heaters(inherited)
+  expect best
+    == Candidate { mode: inherited.with_off(:port_heater).with_off(:keel_heater), fails_in: 2076 }
+}
+
+test "every viable mode can be started from nothing, even in its last year" {
+  set_time_limit(120s)
+  for mode in all_modes() {
+    last_year = first_failure(mode, first_year) - 1
+    if last_year < first_year { continue }
+    expect find_order(Mode.of([]), mode, available_power(last_year)).end() == mode
+  }
+}
+
+test "a flight that takes the best offer each year sends the most that's possible" {
+  var mission = Mission()
+  for year in first_year..=last_possible_year {
+    mission.fly_to(year)
+    offer = best_offers(year).first_where(it => it.years > 1 or year == last_possible_year)
+    _ = mission.switch_to(offer?.mode else panic("there's nothing to fly"))
+  }
+
+  expect mission.year() == 2092
+  expect mission.bits_sent() == most_bits_possible()
+}
