@@ -1,4 +1,5 @@
 import widgets/toasts
+import widgets/tooltips
 import ./views/caption { Caption }
 import ./views/side_panel { SidePanel }
 import ./views/cutaway { Cutaway }
@@ -17,5 +18,6 @@ view Page() {
       <SidePanel/>
     </main>
     <toasts.ToastList/>
+    <tooltips.Tooltips/>
   </div>
 }

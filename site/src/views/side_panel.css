@@ -9,3 +9,6 @@
 }
 
 .topic { margin: 0; padding: 0 }
+
+/* There's room for the tip, so that the buttons don't move when it comes and goes. */
+.summary { min-height: 7.6rem }

@@ -2,12 +2,14 @@
 import widgets/tabs
 import ../desk
 import ./commands { Commands }
+import ./offers { HeaterTip, Offers }
 import ./order { SwitchingOrder }
 import ./outlook { Outlook }
 import ./verdict { Verdict }
 
 table Topic | label: Str {
   outlook   | "Outlook"
+  offers    | "Trade-offs"
   order     | "Switching order"
 }
 
@@ -20,7 +22,10 @@ pub view SidePanel() {
   }
 
   <aside class="side-panel" aria-label="Forecast and commands">
-    <Verdict/>
+    <div class="summary">
+      <Verdict/>
+      <HeaterTip/>
+    </div>
     <Commands on.send={send()}/>
     <tabs.Tabs
       id="topics"
@@ -34,6 +39,7 @@ pub view SidePanel() {
     <tabs.Panel id="topics" class="topic">
       match @topic {
         :outlook => <Outlook/>
+        :offers => <Offers/>
         :order => <SwitchingOrder/>
       }
     </tabs.Panel>
