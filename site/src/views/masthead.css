@@ -7,3 +7,5 @@ hgroup p { margin: 0; color: var(--faint) }
 .standing { display: flex; gap: 2rem; margin: 0 }
 dd { margin: 0; font-size: 1.3rem; font-weight: 700; line-height: 1.2; white-space: nowrap }
 .total { color: var(--data) }
+
+.tools { display: flex; gap: 0.3rem }

@@ -1,9 +1,13 @@
 // The page's title, and where the mission stands.
+import icons { Icon }
 import ../desk
 import ../rules/downlink { distance }
 import ../wording { gigabits }
+import ./sheet_dialog { SheetDialog }
 
 pub view Masthead() {
+  var shows_sheet = false
+
   <header class="masthead">
     <hgroup>
       <h1>"Petrel"</h1>
@@ -17,5 +21,9 @@ pub view Masthead() {
         <dd class="total">{gigabits(desk.mission.bits_sent())}</dd>
       </div>
     </dl>
+    <div class="tools">
+      <button on.click={@shows_sheet = true}><Icon name={icons.file_text}/>"Mode sheet"</button>
+    </div>
+    if @shows_sheet { <SheetDialog on.close={@shows_sheet = false}/> }
   </header>
 }

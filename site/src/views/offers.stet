@@ -43,6 +43,7 @@ view Scatter(best: List<Offer>) {
     for offer in best key offer.years {
       <circle
         class="best"
+        role="presentation"
         cx={x_of(offer.years)}
         cy={y_of(offer.rate)}
         r="5"

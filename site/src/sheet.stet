@@ -1,0 +1,139 @@
+// The mode sheet. It's put together once, as words, so that the screen and the file can't disagree.
+import fields
+import ./rules/craft { Bay, Device, FuelLine, fuel_limit }
+import ./rules/downlink { bits_between, capacity, gathered, lost, sent }
+import ./rules/forecast { faults, first_failure }
+import ./rules/generator { Year, available_power }
+import ./rules/mission { Mission }
+import ./rules/mode { Mode }
+import ./rules/thermal { line_temperature, temperature }
+import ./wording {
+  bit_rate, degrees, describe_fault, describe_obstacle, describe_step, gigabits, lifetime,
+  milliwatts,
+}
+
+// The first cell names the row, and is unique in its section.
+pub data Row { cells: List<Text> }
+pub Row is fields.Fields
+
+// A section that has no rows shows its note.
+pub data Section { key title: Text, headings: List<Text>, rows: List<Row>, note: Text = "" }
+
+pub data Sheet { title: Text, verdict: Text, faults: List<Text>, sections: List<Section> }
+
+pub fn Sheet.new(mission: Mission, mode: Mode) -> Sheet {
+  year = mission.year()
+  failure = first_failure(mode, year)
+
+  // The figures are given for now, and for the year that the mode gives out if that's later.
+  years: List<Year> = if failure > year { [year, failure] } else { [year] }
+  total = gigabits(bits_between(mode, year, failure))
+  Sheet {
+    title: "Petrel mode sheet, {year}",
+    verdict: if failure > year {
+      "Viable through {failure - 1}. {lifetime(failure - year)}, and sends home {total}."
+    } else {
+      "Not viable."
+    },
+    faults: faults(mode, failure).map(fault => "{failure}: {describe_fault(fault, mode, failure)}"),
+    sections: [
+      switches(mission.present, mode),
+      temperatures(mode, years),
+      budgets(mode, years),
+      commands(mission, mode),
+    ],
+  }
+}
+
+fn switches(present: Mode, mode: Mode) -> Section {
+  rows = Device.all.map(device => {
+    draw = milliwatts(if mode.is_on(device) { Int(device.draw) } else { 0 })
+    Row { cells: [device.label, position(present, device), position(mode, device), draw] }
+  })
+
+  Section { title: "Switches", headings: ["Device", "Present", "This mode", "Draw"], rows }
+}
+
+fn position(mode: Mode, device: Device) -> Text {
+  if mode.is_on(device) { "On" } else { "Off" }
+}
+
+fn temperatures(mode: Mode, years: [Year]) -> Section {
+  bays = Bay.all.map(
+    bay => by_year("{bay.label} bay", years, year => degrees(temperature(mode, year, bay)))
+  )
+  lines = FuelLine.all.map(line => {
+    name = "{line.label} (limit {degrees(fuel_limit)})"
+    by_year(name, years, year => degrees(line_temperature(mode, year, line)))
+  })
+
+  Section {
+    title: "Temperatures",
+    headings: year_headings("Place, in °C", years),
+    rows: lines + bays,
+  }
+}
+
+fn budgets(mode: Mode, years: [Year]) -> Section {
+  Section {
+    title: "Power and data",
+    headings: year_headings("Budget", years),
+    rows: [
+      by_year("Generator", years, year => milliwatts(available_power(year))),
+      by_year("Load", years, _ => milliwatts(mode.load())),
+      by_year("Spare", years, year => milliwatts(available_power(year) - mode.load())),
+      by_year("Gathered", years, _ => bit_rate(gathered(mode))),
+      by_year("Link", years, year => bit_rate(capacity(mode, year))),
+      by_year("Sent home", years, year => bit_rate(sent(mode, year))),
+      by_year("Lost", years, year => bit_rate(lost(mode, year))),
+    ],
+  }
+}
+
+fn commands(mission: Mission, mode: Mode) -> Section {
+  blank = Section { title: "Order of switching", headings: ["Step", "Demand", "Spare"], rows: [] }
+  order = mission.order_to(mode) catch obstacle {
+    return Section { ..blank, note: describe_obstacle(obstacle) }
+  }
+
+  rows = List.filled_by(order.steps.size, i => {
+    demand = order.steps[i].demand()
+    Row {
+      cells: [
+        "{i + 1}. {describe_step(order, i)}",
+        milliwatts(demand),
+        milliwatts(order.available - demand),
+      ],
+    }
+  })
+
+  Section { ..blank, rows, note: "The probe is already in this mode." }
+}
+
+fn year_headings(first: Str, years: [Year]) -> List<Text> {
+  ["{first}"] + years.map(year => "{year}")
+}
+
+fn by_year(name: Str, years: [Year], figure: fn(Year) -> Text) -> Row {
+  Row { cells: ["{name}"] + years.map(figure) }
+}
+
+// Lays the sheet out as plain text, in columns.
+pub fn Sheet.text(self) -> Text {
+  var lines = [@title.upper_ascii(), "", @verdict] + @faults
+  for section in @sections {
+    lines += ["", section.title.upper_ascii()]
+    if section.rows.is_empty() {
+      lines.push(section.note)
+    } else {
+      lines.push(in_columns(section.headings))
+      lines += section.rows.map(row => in_columns(row.cells))
+    }
+  }
+
+  lines.join("\n") + "\n"
+}
+
+fn in_columns(cells: [Text]) -> Text {
+  cells[0].pad_end(38) + cells[1..].map(cell => cell.pad_start(14)).join("")
+}

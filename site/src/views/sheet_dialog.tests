@@ -1,0 +1,59 @@
+import test_tabs { BrowserTab, css, open_tab }
+
+with test_tabs
+
+fn rows(tab: BrowserTab, section: Int) -> List<Text> {
+  tab.texts(css(".sections > section:nth-child({section}) tbody tr:has(td + td)"))
+}
+
+test "the sheet gives the draft's switches, figures and order" {
+  tab = open_tab("/")
+  tab.click("Camera")
+  tab.click("Mode sheet")
+  expect tab.texts(css(".finding p")) == [
+    "Viable through 2078. Lasts 8 years, and sends home 202.0 Gbit.",
+    "2079: The starboard line is at 4.8°, below its limit of 5.0°.",
+  ]
+  expect rows(tab, 1).size == 16
+  expect rows(tab, 1)[5..7] == ["Camera On Off 0 mW", "Spectrometer On On 8,630 mW"]
+  expect rows(tab, 2)[2..4] == ["Starboard line (limit 5.0°) 6.8° 4.8°", "Command bay 26.5° 25.5°"]
+  expect rows(tab, 3) == [
+    "Generator 132,400 mW 116,576 mW",
+    "Load 116,260 mW 116,260 mW",
+    "Spare 16,140 mW 316 mW",
+    "Gathered 800 bit/s 800 bit/s",
+    "Link 1,500 bit/s 1,208 bit/s",
+    "Sent home 800 bit/s 800 bit/s",
+    "Lost 0 bit/s 0 bit/s",
+  ]
+  expect rows(tab, 4) == ["1. Switch off the camera 116,260 mW 16,140 mW"]
+  tab.click("Close")
+  expect tab.count(css("dialog")) == 0
+}
+
+test "the sheet doesn't call a mode with a cold line viable" {
+  tab = open_tab("/")
+  tab.click("Camera")
+  tab.click("Plasma probe")
+  tab.click("Mode sheet")
+  expect tab.texts(css(".finding p"))
+    == ["Not viable.", "2071: The starboard line is at 0.6°, below its limit of 5.0°."]
+}
+
+test "the sheet downloads as text" {
+  tab = open_tab("/")
+  tab.click("Mode sheet")
+  expect tab.is_visible("The probe is already in this mode.")
+  tab.click("Download")
+  [file] = tab.downloads() else panic("expected one download")
+  expect file.name == "petrel-mode-2071.txt"
+  lines = file.text().lines().map(line => line.words().list().join(" "))
+  expect lines[..4] == [
+    "PETREL MODE SHEET, 2071",
+    "",
+    "Viable through 2073. Lasts 3 years, and sends home 125.0 Gbit.",
+    "2074: The generator is 1,169 mW short.",
+  ]
+  expect lines.has("Spare 4,900 mW −1,169 mW")
+  expect lines.last() == "The probe is already in this mode."
+}
