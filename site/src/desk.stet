@@ -5,6 +5,7 @@ import ./rules/generator { Year, first_year }
 import ./rules/mission { Mission, inherited }
 import ./rules/mode { Mode }
 import ./rules/switching { Obstacle, Order }
+import ./rules/tradeoffs { last_possible_year }
 
 const step_time = 900ms
 
@@ -27,6 +28,7 @@ pub live shown_year: Year = max(@year, @future_year else first_year)
 pub live is_changed = @draft != @mission.present
 pub live failure_year = first_failure(@draft, @year)
 pub live is_viable = @failure_year > @year
+pub live is_last_year = @year == last_possible_year
 pub live is_replaying = play_replay.running
 
 // The positions of the switches in the cutaway.

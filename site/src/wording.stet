@@ -1,5 +1,5 @@
 // Puts the rules' figures into words.
-import ./rules/craft { Device, cold_limit, fuel_limit }
+import ./rules/craft { cold_limit, fuel_limit }
 import ./rules/forecast { Fault }
 import ./rules/generator { Year, available_power }
 import ./rules/mode { Mode }
@@ -26,8 +26,6 @@ pub fn years(count: Int) -> Text { count.with_noun("year", "years") }
 pub fn lifetime(count: Int) -> Text {
   if count == 0 { "Not viable" } else { "Lasts {years(count)}" }
 }
-
-pub fn list_devices(devices: [Device]) -> Text { devices.map(device => device.label).join(", ") }
 
 pub fn describe_fault(fault: Fault, mode: Mode, year: Year) -> Text {
   match fault {

@@ -1,9 +1,10 @@
 // The buttons that act on the probe, and a line that says what to do next.
 import icons { Icon }
 import ../desk
+import ../rules/generator { Year }
 import ../wording { describe_obstacle }
 
-pub view Commands(on.send) {
+pub view Commands(on.send, on.fly: Year) {
   live last_good_year = desk.mission.last_good_year()
   live can_send = desk.is_changed and desk.is_viable and desk.route is :open(_)
   live can_fly = not desk.is_changed and not desk.is_replaying and @last_good_year > desk.year
@@ -17,14 +18,10 @@ pub view Commands(on.send) {
       <button class="ghost" disabled={not desk.is_changed} on.click={desk.discard_draft()}>
         "Discard"
       </button>
-      <button class="end" disabled={not @can_fly} on.click={desk.fly_to(desk.year + 1)}>
+      <button class="end" disabled={not @can_fly} on.click={on.fly(desk.year + 1)}>
         "Fly a year"
       </button>
-      <button
-        class.primary={@can_fly}
-        disabled={not @can_fly}
-        on.click={desk.fly_to(@last_good_year)}
-      >
+      <button class.primary={@can_fly} disabled={not @can_fly} on.click={on.fly(@last_good_year)}>
         if @can_fly { "Fly to {@last_good_year}" } else { "Fly on" }
       </button>
     </div>
@@ -35,6 +32,10 @@ pub view Commands(on.send) {
 fn next_step(last_good_year: Int) -> Text {
   if desk.is_replaying { return "The probe is switching…" }
   if not desk.is_changed {
+    if desk.is_last_year {
+      return "No mode can last another year. This is where the flight ends."
+    }
+
     if last_good_year > desk.year {
       return "Fly on in this mode, or press the switches to draft another."
     }

@@ -16,7 +16,7 @@ polyline { fill: none; stroke: var(--data); opacity: 0.6 }
 
 .offers button {
   display: grid;
-  grid-template-columns: 4.2rem 5.4rem 1fr;
+  grid-template-columns: 4.2rem 6.2rem 1fr;
   gap: 0.5rem;
   align-items: center;
   width: 100%;
@@ -29,9 +29,6 @@ polyline { fill: none; stroke: var(--data); opacity: 0.6 }
 .offers button:hover { background: #ffffff12 }
 .offers [aria-pressed="true"] { box-shadow: inset 0 0 0 1px #fff }
 
-.devices { display: flex; flex-wrap: wrap; gap: 0.25rem; padding-inline-start: 0.8rem; line-height: 0 }
-.role-transmitter { color: var(--power) }
-.role-instrument { color: var(--data) }
-.role-heater { color: var(--heat) }
+.rate { padding-inline-end: 0.8rem }
 
 .tip { display: inline-flex; align-items: center; gap: 0.45rem; justify-self: start; color: var(--heat); font-size: 0.9rem }

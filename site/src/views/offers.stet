@@ -4,8 +4,8 @@ import ../desk
 import ../rules/downlink { sent }
 import ../rules/generator { first_year }
 import ../rules/tradeoffs { Offer, best_offers, last_possible_year, offers, with_best_heaters }
-import ../wording { bit_rate, list_devices, years }
-import ./switch { DeviceIcon }
+import ../wording { bit_rate, years }
+import ./device_icons { DeviceIcons }
 
 const most_years = last_possible_year - first_year + 1
 const highest_rate = 1_400
@@ -58,24 +58,15 @@ view Scatter(best: List<Offer>) {
 }
 
 view OfferButton(offer: Offer) {
-  live devices = offer.mode.running().filter(device => device.role != :vital)
-
   <button
     class="plain"
     aria-pressed={offer.mode == desk.draft}
     aria-label="{years(offer.years)} at {bit_rate(offer.rate)}"
-    aria-description={list_devices(@devices)}
     on.click={desk.set_draft(offer.mode)}
   >
     <b>{years(offer.years)}</b>
     <span class="rate">{bit_rate(offer.rate)}</span>
-    <span class="devices">
-      for device in @devices {
-        <span class="role-{device.role.name}" data-tip={device.label}>
-          <DeviceIcon device={device}/>
-        </span>
-      }
-    </span>
+    <DeviceIcons mode={offer.mode}/>
   </button>
 }
 

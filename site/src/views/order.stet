@@ -2,7 +2,7 @@
 import ../desk
 import ../rules/switching { Order, Step }
 import ../wording { describe_obstacle, describe_step, milliwatts }
-import ./switch { DeviceIcon }
+import ./device_icons { DeviceIcon }
 
 pub view SwitchingOrder() {
   if desk.replay is some(replay) {

@@ -1,7 +1,9 @@
 // The panel beside the cutaway.
 import widgets/tabs
 import ../desk
+import ../rules/generator { Year }
 import ./commands { Commands }
+import ./log { FlightLog }
 import ./offers { HeaterTip, Offers }
 import ./order { SwitchingOrder }
 import ./outlook { Outlook }
@@ -11,6 +13,7 @@ table Topic | label: Str {
   outlook   | "Outlook"
   offers    | "Trade-offs"
   order     | "Switching order"
+  log       | "Log"
 }
 
 pub view SidePanel() {
@@ -21,12 +24,17 @@ pub view SidePanel() {
     @topic = :order
   }
 
+  fn fly(year: Year) {
+    desk.fly_to(year)
+    if desk.is_last_year { @topic = :log } else if @topic == :order { @topic = :outlook }
+  }
+
   <aside class="side-panel" aria-label="Forecast and commands">
     <div class="summary">
       <Verdict/>
       <HeaterTip/>
     </div>
-    <Commands on.send={send()}/>
+    <Commands on.send={send()} on.fly={fly(value)}/>
     <tabs.Tabs
       id="topics"
       aria-label="Topics"
@@ -41,6 +49,7 @@ pub view SidePanel() {
         :outlook => <Outlook/>
         :offers => <Offers/>
         :order => <SwitchingOrder/>
+        :log => <FlightLog/>
       }
     </tabs.Panel>
   </aside>

@@ -5,6 +5,7 @@ import ../desk
 import ../rules/craft { Device }
 import ../rules/forecast { is_device_too_cold }
 import ../wording { watts }
+import ./device_icons { DeviceIcon }
 
 pub view Switch(device: Device) {
   live is_cold = is_device_too_cold(desk.draft, desk.shown_year, device)
@@ -35,22 +36,4 @@ pub view Switch(device: Device) {
     <span class="name">{device.label}</span>
     <span class="draw">{watts(device.draw)}</span>
   </button>
-}
-
-pub view DeviceIcon(device: Device) {
-  match device {
-    :receiver | :computer => <Icon name={icons.lock}/>
-    :low_rate => <Icon name={icons.wifi_low}/>
-    :mid_rate => <Icon name={icons.wifi_high}/>
-    :high_rate => <Icon name={icons.wifi}/>
-    :camera => <Icon name={icons.camera}/>
-    :spectrometer => <Icon name={icons.rainbow}/>
-    :plasma_probe => <Icon name={icons.activity}/>
-    :magnetometer => <Icon name={icons.magnet}/>
-    :ray_telescope => <Icon name={icons.telescope}/>
-    :dust_counter => <Icon name={icons.sparkles}/>
-    :optics_heater | :tank_heater | :port_heater | :keel_heater | :starboard_heater => <Icon
-      name={icons.flame}
-    />
-  }
 }

@@ -1,0 +1,63 @@
+// The modes that have been flown, and how the total compares with the best that could be done.
+import fields
+import extra/data_table
+import ../desk
+import ../rules/generator { first_year }
+import ../rules/mission { Leg }
+import ../rules/tradeoffs { last_possible_year, most_bits_possible }
+import ../wording { gigabits, years }
+import ./device_icons { DeviceIcons }
+
+const best_total = most_bits_possible()
+
+data Entry { first: Int, span: Text, bits: Int }
+Entry is fields.Fields
+
+pub view FlightLog() {
+  live legs = desk.mission.legs()
+  live columns = [
+    data_table.column("span", "Years"),
+    data_table.column("mode", "Running", has_data: false),
+    data_table.column("bits", "Sent home"),
+  ]
+  live entries = data_table.table(@legs.map(entry_for), entry => entry.span, @columns)
+
+  <Score/>
+  <data_table.Table table={@entries} label="Flight log" cards={false} class="log">
+    view cell(entry, field) {
+      match field {
+        "span" => "{entry.span}"
+        "bits" => "{gigabits(entry.bits)}"
+        else => if @legs.first_where(leg => leg.first == entry.first) is some(leg) {
+          <DeviceIcons mode={leg.mode}/>
+        }
+      }
+    }
+  </data_table.Table>
+}
+
+fn entry_for(leg: Leg) -> Entry {
+  span = if leg.first == leg.last { "{leg.first}" } else { "{leg.first}–{leg.last}" }
+  Entry { first: leg.first, span, bits: leg.bits() }
+}
+
+view Score() {
+  live total = desk.mission.bits_sent()
+
+  <div class="score">
+    if desk.is_last_year {
+      <h3>"You kept the Petrel going for {years(desk.year - first_year + 1)}."</h3>
+    }
+    <p>
+      <b>{gigabits(@total)}</b>
+      " sent through {desk.year}. That's "
+      <b>"{@total * 100 / best_total}%"</b>
+      " of the {gigabits(best_total)} that a perfect flight to {last_possible_year} would send."
+    </p>
+    <progress
+      aria-label="Share of a perfect flight"
+      max="100"
+      value={@total * 100 / best_total}
+    ></progress>
+  </div>
+}
