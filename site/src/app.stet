@@ -1,13 +1,33 @@
+import widgets/shortcuts
 import widgets/toasts
 import widgets/tooltips
+import ./desk
 import ./views/caption { Caption }
 import ./views/side_panel { SidePanel }
 import ./views/cutaway { Cutaway }
 import ./views/look_ahead { LookAhead }
 import ./views/masthead { Masthead }
 
+type Shortcut = undo | redo
+
+const commands: List<shortcuts.Command<Shortcut>> = [
+  shortcuts.Command { id: :undo, label: "Undo", keys: "mod+z" },
+  shortcuts.Command { id: :redo, label: "Redo", keys: "mod+shift+z" },
+]
+
 view Page() {
-  <div class="dark page">
+  var listener = shortcuts.Listener()
+
+  <div
+    class="dark page"
+    on.keydown={
+      shortcut = @listener.press(event, commands) else return
+      match shortcut {
+        :undo => desk.undo_change()
+        :redo => desk.redo_change()
+      }
+    }
+  >
     <Masthead/>
     <main>
       <div class="stage">

@@ -1,4 +1,7 @@
 // The state of the operations desk: the mission, and the mode that's being drafted for it.
+import json { Json }
+import storage
+import extra/undo
 import ./rules/craft { Device }
 import ./rules/forecast { first_failure }
 import ./rules/generator { Year, first_year }
@@ -9,8 +12,13 @@ import ./rules/tradeoffs { last_possible_year }
 
 const step_time = 900ms
 
-pub var mission = Mission()
-pub var draft = inherited
+// What's saved, and what Undo goes back through. A saved plan that breaks a claim of Mission or of
+// Mode isn't read.
+data Plan { mission: Mission = Mission(), draft: Mode = inherited }
+Plan is Json
+
+live plan = storage.slot("petrel", Plan {}, on.outside_change: adopt_other_tab())
+var history = undo.History<Plan>.new()
 
 // The switch that the pointer or the focus is on, whose effect is shown before it's pressed.
 pub var eyed: Device? = none
@@ -23,6 +31,11 @@ var future_year: Year? = none
 pub data Replay { order: Order, steps_done: Size }
 pub var replay: Replay? = none
 
+pub live mission = @plan.value.mission
+pub live draft = @plan.value.draft
+pub live can_undo = @history.can_undo()
+pub live can_redo = @history.can_redo()
+pub live is_fresh = @plan.value == Plan {}
 pub live year = @mission.year()
 pub live shown_year: Year = max(@year, @future_year else first_year)
 pub live is_changed = @draft != @mission.present
@@ -42,11 +55,7 @@ fn route_to(flight: Mission, mode: Mode) -> Route {
   :open(flight.order_to(mode) catch obstacle { return :blocked(obstacle) })
 }
 
-pub fn set_draft(mode: Mode) {
-  end_replay()
-  @draft = mode
-  @eyed = none
-}
+pub fn set_draft(mode: Mode) { change_plan(Plan { mission: @mission, draft: mode }) }
 
 // A press moves a switch from where it's shown, which during a replay may not be where it ends up.
 pub fn draft_if_pressed(device: Device) -> Mode {
@@ -62,16 +71,53 @@ pub fn eye(device: Device?) { @eyed = device }
 pub fn look_ahead_to(later: Year) { @future_year = later }
 
 pub fn send_draft() {
-  order = @mission.switch_to(@draft) catch _ { return }
+  var switched = @mission
+
+  // The button is disabled for a draft that the mission would refuse.
+  order = switched.switch_to(@draft) catch _ { return }
+  change_plan(Plan { mission: switched, draft: @draft })
   @future_year = none
   @replay = Replay { order, steps_done: 0 }
   play_replay(order.steps.size)
 }
 
 pub fn fly_to(later: Year) {
-  end_replay()
-  @mission.fly_to(later)
+  var flown = @mission
+  flown.fly_to(later)
+  change_plan(Plan { mission: flown, draft: @draft })
   @future_year = none
+}
+
+pub fn start_over() {
+  change_plan(Plan {})
+  @future_year = none
+}
+
+pub fn undo_change() {
+  var restored = copy @plan.value
+  if @history.undo(edit restored) { save(restored) }
+}
+
+pub fn redo_change() {
+  var restored = copy @plan.value
+  if @history.redo(edit restored) { save(restored) }
+}
+
+fn change_plan(changed: Plan) {
+  if changed != @plan.value { @history.record(@plan.value) }
+  save(changed)
+}
+
+fn save(changed: Plan) {
+  end_replay()
+  @eyed = none
+  @plan.set(changed)
+}
+
+// Undo would otherwise erase what the other tab did.
+fn adopt_other_tab() {
+  end_replay()
+  @history.clear()
 }
 
 action play_replay(step_count: Size) {

@@ -1,4 +1,5 @@
 // The flight so far: the mode that the probe has been in each year, up to the present.
+import json { Json }
 import ./downlink { bits_between }
 import ./forecast { first_failure, is_viable }
 import ./generator { Year, available_power, final_year, first_year }
@@ -16,6 +17,8 @@ pub type Mission { pub readonly past: List<Mode>, pub readonly present: Mode }
   claim first_year + @past.size <= final_year
   claim every age, mode in @past { is_viable(mode, first_year + age) }
   claim is_viable(@present, first_year + @past.size)
+
+pub Mission is Json
 
 pub data NotViable {}
 

@@ -1,4 +1,5 @@
 // A mode is the position of every switch on the probe.
+import json { Json }
 import ./craft { Device }
 
 // The transmitter runs in one of its modes, or in none.
@@ -15,6 +16,8 @@ pub type Mode { switches: [Bool; 16] }
       not (are_rivals(a, b) and @switches[Int(a)] and @switches[Int(b)])
     }
   }
+
+pub Mode is Json
 
 // Returns the mode in which just these devices run, besides the vital ones.
 pub fn Mode.of(devices: [Device]) -> Mode {

@@ -1,5 +1,6 @@
 // The page's title, and where the mission stands.
 import icons { Icon }
+import widgets/toasts
 import ../desk
 import ../rules/downlink { distance }
 import ../wording { gigabits }
@@ -22,8 +23,26 @@ pub view Masthead() {
       </div>
     </dl>
     <div class="tools">
+      <Tool label="Undo" disabled={not desk.can_undo} on.click={desk.undo_change()}>
+        <Icon name={icons.undo_2}/>
+      </Tool>
+      <Tool label="Redo" disabled={not desk.can_redo} on.click={desk.redo_change()}>
+        <Icon name={icons.redo_2}/>
+      </Tool>
+      <Tool label="Start over" disabled={desk.is_fresh} on.click={start_over()}>
+        <Icon name={icons.rotate_ccw}/>
+      </Tool>
       <button on.click={@shows_sheet = true}><Icon name={icons.file_text}/>"Mode sheet"</button>
     </div>
     if @shows_sheet { <SheetDialog on.close={@shows_sheet = false}/> }
   </header>
+}
+
+view Tool(label: Str, children: view(), ...button) {
+  <button class="ghost icon" aria-label={label} data-tip={label} ...>children()</button>
+}
+
+fn start_over() {
+  desk.start_over()
+  toasts.show("It's {desk.year} again. Undo brings your flight back.")
 }

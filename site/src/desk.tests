@@ -1,0 +1,110 @@
+import json
+import test_tabs { BrowserTab, css, open_tab, wait }
+
+with test_tabs
+
+fn standing(tab: BrowserTab) -> List<Text> {
+  tab.texts(css(".standing div:first-child dd, .verdict .eyebrow"))
+}
+
+const fresh: List<Text> = ["2071", "The present mode · viable through 2073"]
+
+// Returns a saved mode, which is the position of each switch.
+fn saved_mode(running: [Device]) -> Text {
+  `{"switches":` + json.encode(Device.all.map(device => running.has(device))) + "}"
+}
+
+test "the flight and the draft survive a reload" {
+  tab = open_tab("/")
+  tab.click("Fly a year")
+  tab.click("Camera")
+  tab.reload()
+  expect standing(tab) == ["2072", "Your draft · viable through 2078"]
+}
+
+test "a reload in the middle of switching finds the probe in the new mode" {
+  tab = open_tab("/")
+  tab.click("Camera")
+  tab.click("Send to probe")
+  tab.reload()
+  expect standing(tab) == ["2071", "The present mode · viable through 2078"]
+}
+
+test "undo takes back a flight, a send and a press, and redo repeats them" {
+  tab = open_tab("/")
+  expect tab.is_disabled("Undo") and tab.is_disabled("Redo")
+  tab.click("Camera")
+  tab.click("Send to probe")
+  wait(1s)
+  tab.click("Fly to 2078")
+  tab.click("Undo")
+  expect standing(tab) == ["2071", "The present mode · viable through 2078"]
+  tab.press("ctrl+z")
+  expect standing(tab) == ["2071", "Your draft · viable through 2078"]
+  tab.click("Undo")
+  expect standing(tab) == fresh and tab.is_disabled("Undo")
+  tab.press("ctrl+shift+z")
+  tab.click("Redo")
+  tab.click("Redo")
+  expect standing(tab) == ["2078", "The present mode · viable through 2078"]
+}
+
+test "undo in the middle of switching stops the replay" {
+  tab = open_tab("/")
+  tab.click("Mid-rate radio")
+  tab.click("Send to probe")
+  wait(1s)
+  tab.click("Undo")
+  wait(5s)
+  expect tab.count(css("li.done")) == 0 and not tab.is_disabled("Send to probe")
+}
+
+test "starting over can be undone" {
+  tab = open_tab("/")
+  expect tab.is_disabled("Start over")
+  tab.click("Fly to 2073")
+  tab.click("Start over")
+  expect standing(tab) == fresh
+  tab.click("Undo")
+  expect standing(tab)[0] == "2073"
+}
+
+test "two tabs share one flight, and neither can undo the other's work" {
+  first = open_tab("/")
+  second = open_tab("/")
+  first.click("Camera")
+  first.click("Send to probe")
+  second.click("Fly to 2078")
+  expect standing(first) == ["2078", "The present mode · viable through 2078"]
+  expect first.is_disabled("Undo")
+  expect first.attribute("Camera", "aria-checked") == "false"
+}
+
+test "a saved draft with the receiver off isn't read" {
+  tab = open_tab("/")
+  tab.store(:local, "petrel", `{"draft":` + saved_mode([:receiver, :computer]) + "}")
+  expect standing(tab) == ["2071", "Your draft"]
+  tab.store(:local, "petrel", `{"draft":` + saved_mode([:computer]) + "}")
+  tab.reload()
+  expect standing(tab) == fresh
+}
+
+test "a saved flight whose fuel would have frozen isn't read" {
+  tab = open_tab("/")
+  flight = `{"mission":{"past":[PAST],"present":PRESENT}}`.replace(
+    "PRESENT",
+    saved_mode(inherited.running()),
+  )
+  tab.store(:local, "petrel", flight.replace("PAST", saved_mode(inherited.running())))
+  expect standing(tab)[0] == "2072"
+  tab.store(:local, "petrel", flight.replace("PAST", saved_mode([:receiver, :computer])))
+  tab.reload()
+  expect standing(tab) == fresh
+}
+
+test "the page goes on working when nothing can be saved" {
+  tab = open_tab("/")
+  tab.set_storage_full(true)
+  tab.click("Camera")
+  expect standing(tab) == ["2071", "Your draft · viable through 2078"]
+}
