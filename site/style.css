@@ -24,9 +24,6 @@
 body {
   min-height: 100dvh;
   background:
-    radial-gradient(1px 1px at 23px 41px, #fff9, transparent) 0 0 / 211px 173px,
-    radial-gradient(1px 1px at 140px 90px, #fff6, transparent) 0 0 / 307px 263px,
-    radial-gradient(1.5px 1.5px at 260px 210px, #cfe0ffaa, transparent) 0 0 / 431px 389px,
     radial-gradient(60rem 40rem at 28% 45%, #15203b, transparent),
     var(--space);
   font-variant-numeric: tabular-nums;

@@ -1,9 +1,15 @@
-.page { max-width: 96rem; margin: 0 auto; padding: 0 1.5rem 2rem; background: none; color: var(--ink) }
+.page { max-width: 112rem; margin: 0 auto; padding: 0 1.5rem 2rem; background: none; color: var(--ink) }
 
 main {
   display: grid;
-  grid-template-columns: minmax(0, 1fr) clamp(25rem, 35vw, 34rem);
+  grid-template-columns: minmax(0, 1fr) clamp(29rem, 35vw, 34rem);
   gap: 1.5rem;
   align-items: start;
 }
 
+/* On a short screen the cutaway shrinks, so that its slider stays in view. */
+.stage { justify-self: center; width: min(100%, max(46rem, (100dvh - 12rem) * 1.4)) }
+
+@media (width >= 75rem) { .stage { position: sticky; top: 0.5rem } }
+@media (width < 75rem) { main { grid-template-columns: minmax(0, 1fr) } }
+@media (width < 44rem) { .page { padding-inline: 0.5rem } }

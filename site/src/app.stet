@@ -5,6 +5,7 @@ import ./desk
 import ./views/caption { Caption }
 import ./views/side_panel { SidePanel }
 import ./views/cutaway { Cutaway }
+import ./views/glance { Glance }
 import ./views/look_ahead { LookAhead }
 import ./views/masthead { Masthead }
 
@@ -31,7 +32,10 @@ view Page() {
     <Masthead/>
     <main>
       <div class="stage">
-        <Cutaway/>
+        <div>
+          <Glance/>
+          <Cutaway/>
+        </div>
         <Caption/>
         <LookAhead/>
       </div>

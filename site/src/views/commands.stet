@@ -40,7 +40,7 @@ fn next_step(last_good_year: Int) -> Text {
       return "Fly on in this mode, or press the switches to draft another."
     }
 
-    return "This is the mode's last good year. To fly on, draft one that lasts longer."
+    return "This is the mode's last good year. Draft one that lasts longer, or see Trade-offs."
   }
 
   if not desk.is_viable { return "A mode that isn't viable can't be sent." }

@@ -2,6 +2,12 @@
   position: relative;
   display: grid;
   grid-template: ". dish ." "generator hull booms" ". jets ." / 125fr 650fr 125fr;
+
+  /* Three grids of different sizes make a field of stars that doesn't seem to repeat. */
+  background:
+    radial-gradient(1px 1px at 23px 41px, #fff9, transparent) 0 0 / 131px 113px,
+    radial-gradient(1px 1px at 140px 90px, #fff6, transparent) 0 0 / 197px 157px,
+    radial-gradient(1.5px 1.5px at 260px 210px, #cfe0ffaa, transparent) 0 0 / 283px 241px;
 }
 
 /* Everything in the hull is sized in ems of this font, so that it all scales together. */
@@ -61,3 +67,17 @@ h3 {
 
 .stamp { position: absolute; top: 0.5rem; left: 0; margin: 0; color: var(--faint); font-size: 0.85rem }
 .stamp b { display: block; color: var(--ink); font-size: 2rem; line-height: 1.1 }
+
+/* On a phone the hull takes the whole width, and grows taller to keep its switches easy to press. */
+@media (width < 44rem) {
+  .craft { grid-template: "dish" "hull" "jets" / minmax(0, 1fr) }
+  .bays { height: 46em; gap: 0.35em; padding: 0.35em; font-size: min(3.15cqw, 0.9rem) }
+  .bay { padding: 0.4em }
+  .bay-port_side { padding-left: 0.9em }
+  .bay-keel, .bay-starboard_side { padding-right: 0.9em }
+  header { flex-wrap: wrap; gap: 0 0.4em; line-height: 1.25 }
+  h3 { flex-basis: 100% }
+  .change { order: 1 }
+  .stamp { top: 0; font-size: 0.7rem }
+  .stamp b { font-size: 1.2rem }
+}

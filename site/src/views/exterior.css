@@ -29,3 +29,5 @@ text { fill: var(--faint); font-size: 13px; text-anchor: middle }
 .beam { fill: var(--data); opacity: 0; mask: linear-gradient(90deg, #000, #0000); transition: opacity 0.3s }
 .lit .sensor { fill: var(--data); filter: drop-shadow(0 0 5px var(--data)) }
 .lit .beam { opacity: 0.4 }
+
+@media (width < 44rem) { .generator, .booms { display: none } }

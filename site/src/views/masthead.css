@@ -9,3 +9,10 @@ dd { margin: 0; font-size: 1.3rem; font-weight: 700; line-height: 1.2; white-spa
 .total { color: var(--data) }
 
 .tools { display: flex; gap: 0.3rem }
+
+@media (width < 44rem) {
+  .masthead { padding: 0.7rem 0.4rem 0.4rem }
+  .standing, .tools { flex: 1 1 100% }
+  .standing { justify-content: space-between; gap: 1rem }
+  .tools > :last-child { margin-inline-start: auto }
+}

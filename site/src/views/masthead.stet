@@ -4,10 +4,12 @@ import widgets/toasts
 import ../desk
 import ../rules/downlink { distance }
 import ../wording { gigabits }
+import ./handbook { Handbook }
 import ./sheet_dialog { SheetDialog }
 
 pub view Masthead() {
   var shows_sheet = false
+  var shows_handbook = false
 
   <header class="masthead">
     <hgroup>
@@ -32,8 +34,10 @@ pub view Masthead() {
       <Tool label="Start over" disabled={desk.is_fresh} on.click={start_over()}>
         <Icon name={icons.rotate_ccw}/>
       </Tool>
+      <Tool label="Handbook" on.click={@shows_handbook = true}><Icon name={icons.book_open}/></Tool>
       <button on.click={@shows_sheet = true}><Icon name={icons.file_text}/>"Mode sheet"</button>
     </div>
+    if @shows_handbook { <Handbook on.close={@shows_handbook = false}/> }
     if @shows_sheet { <SheetDialog on.close={@shows_sheet = false}/> }
   </header>
 }

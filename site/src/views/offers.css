@@ -32,3 +32,8 @@ polyline { fill: none; stroke: var(--data); opacity: 0.6 }
 .rate { padding-inline-end: 0.8rem }
 
 .tip { display: inline-flex; align-items: center; gap: 0.45rem; justify-self: start; color: var(--heat); font-size: 0.9rem }
+
+@media (width < 44rem) {
+  .offers button { grid-template-columns: 3.8rem 5rem 1fr; gap: 0.2rem; padding-block: 0.45rem; font-size: 0.8rem }
+  text { font-size: 14px }
+}

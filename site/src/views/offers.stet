@@ -77,7 +77,7 @@ pub view HeaterTip() {
   if @better.fails_in > desk.failure_year {
     <button class="link tip" on.click={desk.set_draft(@better.mode)}>
       <Icon name={icons.flame}/>
-      "Set the heaters to last {years(@better.fails_in - desk.year)}"
+      "Switch the heaters so that it lasts {years(@better.fails_in - desk.year)}"
     </button>
   }
 }

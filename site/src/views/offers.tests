@@ -41,7 +41,7 @@ test "the heater tip rescues a frozen line, and then has no more to say" {
   tab = open_tab("/")
   tab.click("Camera")
   tab.click("Plasma probe")
-  tab.click("Set the heaters to last 13 years")
+  tab.click("Switch the heaters so that it lasts 13 years")
   expect tab.texts(css(".verdict h2")) == ["Lasts 13 years"]
   expect tab.attribute("Camera", "aria-checked") == "false"
   expect tab.count(css(".tip")) == 0

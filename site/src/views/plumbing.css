@@ -52,3 +52,8 @@
   translate: -50% -50%;
   transition: scale 0.7s;
 }
+
+@media (width < 44rem) {
+  .tank { top: 56%; height: 8.5%; font-size: 0.7em }
+  .gauge { padding-inline: 0.3em; font-size: 0.85em }
+}

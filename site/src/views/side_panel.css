@@ -6,9 +6,12 @@
   border: 1px solid var(--rule);
   border-radius: 14px;
   background: var(--panel);
+  --secondary: #222e49;
 }
 
 .topic { margin: 0; padding: 0 }
 
 /* There's room for the tip, so that the buttons don't move when it comes and goes. */
 .summary { min-height: 7.6rem }
+
+@media (width < 44rem) { .side-panel { padding-inline: 0.8rem } }

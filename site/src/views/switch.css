@@ -10,7 +10,7 @@
   border: 1px dashed #ffffff55;
   border-radius: 1.2em;
   background: #0000001f;
-  color: #ffffffbd;
+  color: #ffffffe0;
   font-size: 0.95em;
   line-height: 1.1;
   text-align: start;
@@ -43,3 +43,9 @@
 
 .name { flex: 1 }
 .draw { font-size: 0.9em; opacity: 0.85; white-space: nowrap }
+
+@media (width < 44rem) {
+  .switch { display: grid; grid-template-columns: auto 1fr; gap: 0 0.3em; align-content: center; min-height: 3.3em; padding: 0 0.2em; border-radius: 0.7em }
+  .lamp { grid-row: span 2; width: 1.5em; height: 1.5em }
+  .name { line-height: 1 }
+}
