@@ -89,6 +89,14 @@ test "a saved draft with the receiver off isn't read" {
   expect standing(tab) == fresh
 }
 
+test "a saved draft with the radio in two modes isn't read" {
+  tab = open_tab("/")
+  both = saved_mode([:receiver, :computer, :mid_rate, :high_rate])
+  tab.store(:local, "petrel", `{"draft":` + both + "}")
+  tab.reload()
+  expect standing(tab) == fresh
+}
+
 test "a saved flight whose fuel would have frozen isn't read" {
   tab = open_tab("/")
   flight = `{"mission":{"past":[PAST],"present":PRESENT}}`.replace(

@@ -1,7 +1,6 @@
 // The Petrel, an invented probe: its bays, what's installed in them, and how its fuel is piped.
 
 // Power is counted in whole milliwatts, and temperature in thousandths of a degree Celsius.
-pub type Milliwatts = Int where 0 <= it <= 1_000_000
 pub type Millidegrees = Int
 
 // The bays stand in three rows of three, and are listed as they're read. The leak is how many

@@ -1,5 +1,5 @@
 // Decides whether a mode is viable, and finds the first year in which something gives out.
-import ./craft { Device, FuelLine, cold_limit, fuel_limit }
+import ./craft { Bay, Device, FuelLine, cold_limit, fuel_limit }
 import ./generator { Year, available_power, final_year }
 import ./mode { Mode }
 import ./thermal { line_temperature, temperature }
@@ -30,6 +30,12 @@ pub fn is_viable(mode: Mode, year: Year) -> Bool {
   }
 
   claim if result { mode.load() <= available_power(year) }
+
+  // A mode isn't turned down without a reason.
+  claim result
+    or mode.load() > available_power(year)
+    or (any bay: Bay { temperature(mode, year, bay) < 5_000 })
+    or any device: Device { is_device_too_cold(mode, year, device) }
 
   not is_short_of_power(mode, year)
     and not FuelLine.all.any(line => is_line_too_cold(mode, year, line))

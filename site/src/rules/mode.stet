@@ -11,8 +11,8 @@ pub fn are_rivals(a: Device, b: Device) -> Bool {
 pub type Mode { switches: [Bool; 16] }
   // The command receiver is never switched off, and nor is the computer that obeys it.
   claim @switches[Int(Device.receiver)] and @switches[Int(Device.computer)]
-  claim every a: Device {
-    every b: Device {
+  claim every a in Device.all {
+    every b in Device.all {
       not (are_rivals(a, b) and @switches[Int(a)] and @switches[Int(b)])
     }
   }
@@ -66,10 +66,6 @@ pub fn Mode.with_off(self, device: Device) -> Mode {
   Mode { switches }
 }
 
-pub fn Mode.flipped(self, device: Device) -> Mode {
-  if @is_on(device) { @with_off(device) } else { @with_on(device) }
-}
-
 pub fn Mode.transmitter(self) -> Device? {
   Device.all.first_where(device => device.role == :transmitter and @is_on(device))
 }
@@ -81,6 +77,7 @@ pub fn Mode.load(self) -> Int {
 
 pub proof fn receiver_is_always_on(mode: Mode) { claim mode.is_on(:receiver) }
 
+// Says that the other mode runs everything that this one does.
 pub spec fn Mode.is_within(self, other: Mode) -> Bool {
   every device: Device { not @is_on(device) or other.is_on(device) }
 }

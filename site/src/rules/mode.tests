@@ -4,16 +4,16 @@ test "the load is the sum of what's running" {
 }
 
 test "choosing a transmitter mode drops the one before" {
-  mode = Mode.of([:high_rate, :camera]).flipped(:low_rate)
+  mode = Mode.of([:high_rate, :camera]).with_on(:low_rate)
   expect mode.running() == [:receiver, :computer, :low_rate, :camera]
   expect mode.transmitter() == :low_rate
-  expect mode.flipped(:low_rate).transmitter() is none
+  expect mode.with_off(:low_rate).transmitter() is none
 }
 
 test "no run of flips reaches the receiver" (flips: List<Device>) {
   var mode = Mode.of([])
   for device in flips {
-    mode = mode.flipped(device)
+    mode = if mode.is_on(device) { mode.with_off(device) } else { mode.with_on(device) }
     expect mode.is_on(:receiver)
   }
 }

@@ -10,6 +10,9 @@ pub fn Step.is_start(self) -> Bool { @after.is_on(@device) }
 
 // Returns the milliwatts that the probe takes as the step lands, counting any surge.
 pub fn Step.demand(self) -> Int {
+  claim result >= @after.load()
+  claim if @after.is_on(@device) { result >= @after.load() + @device.surge }
+
   @after.load() + if @is_start() { Int(@device.surge) } else { 0 }
 }
 

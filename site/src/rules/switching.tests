@@ -38,7 +38,7 @@ fn is_reachable(from: Mode, to: Mode, available: Int) -> Bool {
   while waiting.pop() is some(mode) {
     if mode == to { return true }
     for device in devices {
-      next = mode.flipped(device)
+      next = if mode.is_on(device) { mode.with_off(device) } else { mode.with_on(device) }
       surge = if next.is_on(device) { Int(device.surge) } else { 0 }
       if next.load() + surge > available or seen.has(next.running()) { continue }
       seen.add(next.running())

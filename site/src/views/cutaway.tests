@@ -53,3 +53,10 @@ test "the dish and the booms follow the switches" {
   expect (tab.count(css(".wave")), tab.count(css(".booms .lit"))) == (1, 3)
   expect tab.texts(css(".generator .output")) == ["132.4 W"]
 }
+
+test "a bay's color follows its temperature" {
+  tab = open_tab("/")
+
+  // At 11.663°, the starboard bay is five ninths of the way from the shade for 5° to that for 17°.
+  expect (tab.attribute(css(".bay-starboard_side"), "style") else "").contains("rgb(58, 62, 112)")
+}

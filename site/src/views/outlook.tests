@@ -1,4 +1,6 @@
-import test_tabs { BrowserTab, css, open_tab }
+import test_tabs { BrowserTab, css, open_tab, wait }
+import ../rules/tradeoffs { last_possible_year }
+import ./chart { last_charted_year }
 
 with test_tabs
 
@@ -56,4 +58,30 @@ test "the cutaway marks a cold instrument and an overloaded generator" {
   tab.click("High-rate radio")
   tab.click("Spectrometer")
   expect tab.texts(css(".switch.frozen .name")) == ["Camera"]
+}
+
+test "the years that have been flown keep their own mode in the charts" {
+  tab = open_tab("/")
+  tab.click("Fly to 2073")
+  tab.click("Camera")
+  expect sample(tab, "load") == ["0.0,20.8", "41.7,39.6", "100.0,39.6"]
+}
+
+test "the charts mark the present, the year that's looked at and the failure" {
+  tab = open_tab("/")
+  tab.click("Camera")
+  tab.click("Send to probe")
+  wait(1s)
+  for _ in 0..3 { tab.click("Fly a year") }
+  tab.type("Look ahead", "2083")
+
+  // The charts span 24 years, so 2074, 2079 and 2083 are an eighth, a third and half of the way.
+  for (mark, place) in [("flown", "12.5%"), ("failed", "33.3"), ("cursor", "50%")] {
+    style = tab.attribute(css("figure:first-child .{mark}"), "style") else ""
+    expect style.contains(place)
+  }
+}
+
+test "the charts reach past the failure of every mode" {
+  expect last_possible_year + 1 < last_charted_year
 }
