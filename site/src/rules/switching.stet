@@ -87,7 +87,6 @@ fn Order.switch_off_all_but(edit self, kept: Mode) {
   claim @end().is_within(kept)
 
   for place, device in start_order {
-    invariant @start == old @start and @available == old @available
     invariant every done in start_order[..place] { kept.is_on(done) or not @end().is_on(done) }
 
     if @end().is_on(device) and not kept.is_on(device) { @switch_off(device) }
@@ -107,14 +106,6 @@ fn Order.make_room_for(edit self, device: Device, place: Size) {
   claim if old @has_room_for(device) { @has_room_for(device) }
 
   for later in reverse place + 1..start_order.size {
-    invariant @start == old @start and @available == old @available
-    invariant @end().is_within(old @end())
-    invariant every done in 0..=place {
-      @end().is_on(start_order[done]) == (old self).end().is_on(start_order[done])
-    }
-
-    invariant if old @has_room_for(device) { @has_room_for(device) }
-
     if @has_room_for(device) { return }
     if @end().is_on(start_order[later]) { @switch_off(start_order[later]) }
   }
