@@ -46,3 +46,19 @@ test "the heater tip rescues a frozen line, and then has no more to say" {
   expect tab.attribute("Camera", "aria-checked") == "false"
   expect tab.count(css(".tip")) == 0
 }
+
+test "the heater tip counts from the present year" {
+  tab = open_tab("/")
+  tab.click("Fly to 2073")
+  expect tab.texts(css(".tip")) == ["Switch the heaters so that it lasts 3 years"]
+}
+
+// The separate model finds that 208 of the 256 payloads can be made viable.
+test "there's a dot for each payload that can be made viable" {
+  tab = open_tab("/")
+  tab.click("Trade-offs")
+  expect tab.count(css(".other")) == 208
+
+  // Only one of them lasts 16 years at 900 bits a second.
+  expect tab.count(css(".other[cx='349'][cy='64']")) == 1
+}

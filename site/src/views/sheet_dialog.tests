@@ -57,3 +57,12 @@ test "the sheet downloads as text" {
   expect lines.has("Spare 4,900 mW −1,169 mW")
   expect lines.last() == "The probe is already in this mode."
 }
+
+test "a later sheet counts only the years that are left" {
+  tab = open_tab("/")
+  tab.click("Fly to 2073")
+  tab.click("Mode sheet")
+  expect tab.texts(css(".sheet h2, .finding b"))
+    == ["Petrel mode sheet, 2073", "Viable through 2073. Lasts 1 year, and sends home 41.7 Gbit."]
+  expect rows(tab, 3)[0] == "Generator 128,336 mW 126,331 mW"
+}

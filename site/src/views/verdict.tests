@@ -42,3 +42,19 @@ test "pointing at a switch shows what it would do, and changes nothing" {
   expect tab.count(css(".change")) == 0
   expect tab.texts(css(".verdict h2")) == ["Lasts 3 years"]
 }
+
+test "a draft that shortens the flight says so" {
+  tab = open_tab("/")
+  tab.click("Dust counter")
+  tab.click("Optics heater")
+  expect tab.texts(css(".headline > *")) == ["Lasts 2 years", "1 year less than the present mode"]
+}
+
+test "the preview counts from the present year" {
+  tab = open_tab("/")
+  tab.click("Fly to 2073")
+  tab.hover("Mid-rate radio")
+  expect tab.has_text(css(".caption"), "would save 14.9 W, send home 850 bit/s")
+  tab.hover("Camera")
+  expect tab.has_text(css(".caption"), "and last 6 years.")
+}
