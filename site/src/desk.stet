@@ -15,7 +15,7 @@ const step_time = 900ms
 // What's saved, and what Undo goes back through. A saved plan that breaks a claim of Mission or of
 // Mode isn't read.
 data Plan { mission: Mission = Mission(), draft: Mode = inherited }
-Plan is Json
+Plan is Json { is_saved = true }
 
 live plan = storage.slot("petrel", Plan {}, on.outside_change: adopt_other_tab())
 var history = undo.History<Plan>.new()

@@ -97,15 +97,40 @@ test "a saved draft with the radio in two modes isn't read" {
   expect standing(tab) == fresh
 }
 
+// Returns a saved flight. The first version didn't give its number.
+fn saved_flight(past: [[Device]], present: [Device], version: Int = 2) -> Text {
+  mark = if version == 1 { "" } else { `"stet_version":` + "{version}," }
+  modes = past.map(saved_mode).join(",")
+  `{"mission":{` + mark + `"past":[` + modes + `],"present":` + saved_mode(present) + "}}"
+}
+
 test "a saved flight whose fuel would have frozen isn't read" {
   tab = open_tab("/")
-  flight = `{"mission":{"past":[PAST],"present":PRESENT}}`.replace(
-    "PRESENT",
-    saved_mode(inherited.running()),
-  )
-  tab.store(:local, "petrel", flight.replace("PAST", saved_mode(inherited.running())))
+  (warm, bare) = (inherited.running(), Mode.of([]).running())
+  version = each(1, 2)
+  tab.store(:local, "petrel", saved_flight([warm], warm, version: version))
   expect standing(tab)[0] == "2072"
-  tab.store(:local, "petrel", flight.replace("PAST", saved_mode([:receiver, :computer])))
+  tab.store(:local, "petrel", saved_flight([bare], warm, version: version))
+  tab.reload()
+  expect standing(tab) == fresh
+}
+
+// The starboard line is at 4.9996° in 2073.
+const marginal = Mode.of([
+  :high_rate, :spectrometer, :plasma_probe, :magnetometer, :optics_heater, :tank_heater,
+  :keel_heater,
+]).running()
+
+test "a flight that the first version flew a year too far loses only that year" {
+  tab = open_tab("/")
+  tab.store(:local, "petrel", saved_flight([marginal, marginal], marginal, version: 1))
+  tab.reload()
+  tab.click("Discard")
+  expect standing(tab) == ["2072", "The present mode · viable through 2072"]
+  expect tab.is_disabled("Fly a year")
+
+  // This version could never have saved it.
+  tab.store(:local, "petrel", saved_flight([marginal, marginal], marginal))
   tab.reload()
   expect standing(tab) == fresh
 }

@@ -2,7 +2,7 @@
 import ./craft { Bay, Device, FuelLine, cold_limit, fuel_limit }
 import ./generator { Year, available_power, final_year }
 import ./mode { Mode }
-import ./thermal { line_temperature, temperature }
+import ./thermal { bays_cool_with_age, line_temperature, temperature }
 
 pub type Fault = power | cold_line(FuelLine) | cold_device(Device)
 
@@ -94,4 +94,10 @@ pub fn years_it_lasts(mode: Mode, start: Year) -> Int { first_failure(mode, star
 pub proof fn never_recovers(mode: Mode, earlier: Year, later: Year) {
   require earlier <= later
   claim if is_viable(mode, later) { is_viable(mode, earlier) }
+
+  prove every bay: Bay {
+    temperature(mode, later, bay) <= temperature(mode, earlier, bay)
+  } by {
+    bays_cool_with_age(mode, earlier, later, bay)
+  }
 }

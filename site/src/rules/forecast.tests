@@ -38,3 +38,42 @@ test "an instrument that's off doesn't mind the cold" {
   expect is_device_too_cold(Mode.of([:camera]), 2071, :camera)
   expect not is_device_too_cold(Mode.of([:camera]), 2071, :spectrometer)
 }
+
+// When each source's warmth was rounded to the nearest millidegree, these six were a year out.
+test "a mode that's within a millidegree of a limit is on the right side of it" {
+  // In 2073, the starboard line is at 4.9996°.
+  expect ending(Mode.of([
+    :high_rate, :spectrometer, :plasma_probe, :magnetometer, :optics_heater, :tank_heater,
+    :keel_heater,
+  ])) == (2073, [:cold_line(:starboard_line)])
+
+  // In 2077, it's at 5.0008°.
+  expect ending(Mode.of([
+    :camera, :magnetometer, :ray_telescope, :dust_counter, :optics_heater, :tank_heater,
+    :keel_heater, :starboard_heater,
+  ])) == (2078, [:cold_line(:starboard_line)])
+
+  // In 2082, the port line is at 5.0002°.
+  expect ending(Mode.of([
+    :mid_rate, :camera, :plasma_probe, :optics_heater, :tank_heater, :keel_heater,
+    :starboard_heater,
+  ])) == (2083, [:cold_line(:port_line)])
+
+  // In 2075, the camera is at 7.9993°.
+  expect ending(Mode.of([
+    :low_rate, :camera, :plasma_probe, :ray_telescope, :dust_counter, :tank_heater, :keel_heater,
+    :starboard_heater,
+  ])) == (2075, [:cold_device(:camera)])
+
+  // In 2078, it's at 7.99996°.
+  expect ending(Mode.of([
+    :mid_rate, :camera, :magnetometer, :ray_telescope, :tank_heater, :port_heater,
+    :starboard_heater,
+  ])) == (2078, [:cold_device(:camera)])
+
+  // In 2086, the spectrometer is at 3.9994°.
+  expect ending(Mode.of([
+    :mid_rate, :spectrometer, :plasma_probe, :ray_telescope, :dust_counter, :keel_heater,
+    :starboard_heater,
+  ])) == (2086, [:cold_device(:spectrometer)])
+}

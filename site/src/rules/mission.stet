@@ -18,11 +18,34 @@ pub type Mission { pub readonly past: List<Mode>, pub readonly present: Mode }
   claim every age, mode in @past { is_viable(mode, first_year + age) }
   claim is_viable(@present, first_year + @past.size)
 
-pub Mission is Json
+pub Mission is Json {
+  version = 2
+  fn upgrade(take old: MissionV1) -> Mission { old.viable_part() }
+}
+
+// The first version rounded temperatures either way, so it could fly a mode for a year too long.
+data MissionV1 { past: List<Mode>, present: Mode }
+pub MissionV1 is Json
+
+// Returns the flight as it stood just before its first year that isn't viable, or else a new one.
+fn MissionV1.viable_part(self) -> Mission {
+  claim never panics
+
+  var mission = Mission()
+  for age in 0..=min(@past.size, final_year - first_year) {
+    mode = @past.get(age) else @present
+    if not is_viable(mode, first_year + age) { break }
+    mission = Mission { past: @past[..age], present: mode }
+  }
+
+  mission
+}
 
 pub data NotViable {}
 
-pub fn Mission.new() -> Mission { Mission { past: [], present: inherited } }
+const first_mission = Mission { past: [], present: inherited }
+
+pub fn Mission.new() -> Mission { first_mission }
 
 pub fn Mission.year(self) -> Year { first_year + @past.size }
 

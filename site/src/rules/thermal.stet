@@ -1,38 +1,21 @@
-// Settles the temperature of each bay. Every milliwatt that a device draws ends up as heat in its
-// bay, and from there crosses the walls to its neighbors and leaks to space. Both flows are in
-// proportion to a difference in temperature, so the warmth from each source simply adds up.
-import ./craft { Bay, Device, FuelLine, Millidegrees, Wall, walls }
+// The temperature of each bay, which is the exact solution of the heat balance, rounded down.
+import ./balance { exact_rise, parts_in_degree, response }
+import ./craft { Bay, Device, FuelLine, Millidegrees, Wall }
 import ./generator { Year, waste_heat }
 import ./mode { Mode }
 
 // A bay with no heat at all would settle here.
 pub const unheated: Millidegrees = -80_000
 
-const settling_rounds = 200
-
-// Returns how many millidegrees each bay rises when it's given these milliwatts. Each round brings
-// every bay in turn into balance with its neighbors, until nothing moves.
+// Returns how many microdegrees each bay rises when it's given these milliwatts, rounded down.
 fn settle(heat: fn(Bay) -> Int) -> [u32; 9] {
-  var rises = [0.0; 9]
-  for _ in 0..settling_rounds {
-    for bay in Bay.all {
-      var inflow = F64(heat(bay)), conductance = F64(bay.leak)
-      for wall in walls {
-        neighbor = wall.across_from(bay) else continue
-        inflow += F64(wall.conductance) * rises[Int(neighbor)]
-        conductance += F64(wall.conductance)
-      }
-
-      rises[Int(bay)] = inflow / conductance
-    }
+  var rises = [u32(0); 9]
+  for bay in Bay.all {
+    parts = Bay.all.sum(source => response(source, bay) * heat(source))
+    rises[Int(bay)] = u32(parts * 1_000_000 / parts_in_degree)
   }
 
-  var rounded = [u32(0); 9]
-  for i, rise in rises {
-    rounded[i] = u32((rise * 1000.0).round().to_int() else panic("the bays didn't settle"))
-  }
-
-  rounded
+  rises
 }
 
 fn settle_each_device() -> [[u32; 9]; 16] {
@@ -44,18 +27,40 @@ fn settle_each_device() -> [[u32; 9]; 16] {
   rises
 }
 
-// The build settles each source once, so that the page only has to add whole numbers.
+// The warmth from each source simply adds up. So the build settles each source once, and the page
+// mostly has just small whole numbers to add.
 const device_rises = settle_each_device()
 const waste_rises = settle(bay => Int(bay.waste_share) * 1000)
 
-// Returns how much warmer a bay is for having this device on.
-pub fn warmth_from(device: Device, bay: Bay) -> Millidegrees { device_rises[Int(device)][Int(bay)] }
+// Each device's rise is short by less than a microdegree, and the generator's by less than two.
+const most_shortfall = 16 + 2
 
-pub fn temperature(mode: Mode, year: Year, bay: Bay) -> Millidegrees {
+// Returns a bay's rise in microdegrees, a little short.
+fn quick_rise(mode: Mode, year: Year, bay: Bay) -> Int {
+  claim result * parts_in_degree <= 1_000_000 * exact_rise(mode, year, bay) by { cases bay }
+  claim 1_000_000 * exact_rise(mode, year, bay) < (result + most_shortfall) * parts_in_degree by {
+    cases bay
+  }
+
   from_generator = Int(waste_rises[Int(bay)]) * waste_heat(year) / 1000
-  from_devices =
-    Device.all.sum(device => if mode.is_on(device) { warmth_from(device, bay) } else { 0 })
-  unheated + from_generator + from_devices
+  from_devices = Device.all.sum(device => {
+    if mode.is_on(device) { Int(device_rises[Int(device)][Int(bay)]) } else { 0 }
+  })
+
+  from_generator + from_devices
+}
+
+// Every limit is a whole number of millidegrees, so a bay is below one here just when it is in the
+// exact solution.
+pub fn temperature(mode: Mode, year: Year, bay: Bay) -> Millidegrees {
+  spec exact = 1000 * exact_rise(mode, year, bay) + unheated * parts_in_degree
+  claim result * parts_in_degree <= exact < (result + 1) * parts_in_degree
+
+  rise = quick_rise(mode, year, bay)
+  if rise % 1000 + most_shortfall <= 1000 { return unheated + rise / 1000 }
+
+  // About one time in sixty, the shortfall could reach into the next millidegree.
+  unheated + Int(exact_rise(mode, year, bay) * 1000 / parts_in_degree)
 }
 
 // A line freezes at its coldest point.

@@ -1,14 +1,16 @@
+import ./craft { walls }
+
 const busy: List<Device> = [
   :high_rate, :camera, :spectrometer, :plasma_probe, :magnetometer, :ray_telescope, :dust_counter,
   :port_heater, :keel_heater,
 ]
 
-// These were worked out apart from this code, by inverting the matrix of conductances.
-test "the bays settle where an exact solution puts them" {
-  exact = [30_510, 36_200, 36_700, 25_770, 30_390, 27_640, 23_680, 25_720, 11_660]
-  for i, bay in Bay.all {
-    expect (temperature(Mode.of(busy), 2071, bay) - exact[i]).abs() <= 10
-  }
+// These were worked out apart from this code, by inverting the matrix of conductances in fractions.
+test "the bays settle where an exact solution puts them, rounded down" {
+  expect Bay.all.map(bay => temperature(Mode.of(busy), 2071, bay))
+    == [30_512, 36_203, 36_702, 25_771, 30_386, 27_641, 23_682, 25_715, 11_662]
+  expect Bay.all.map(bay => temperature(Mode.of([]), 2131, bay))
+    == [-13_861, -36_125, -44_934, -29_307, -35_037, -42_634, -33_173, -37_822, -42_881]
 }
 
 // Rounding to millidegrees leaves a few milliwatts over. The smallest device draws 3,070.
@@ -29,9 +31,8 @@ test "each bay loses as much heat as it gains" (devices: List<Device>, year: Yea
 
 test "a device warms every bay, and its own the most" {
   for device in Device.all {
-    for bay in Bay.all {
-      expect 0 < warmth_from(device, bay) <= warmth_from(device, device.bay)
-    }
+    rises = device_rises[Int(device)]
+    for bay in Bay.all { expect 0 < rises[Int(bay)] <= rises[Int(device.bay)] }
   }
 }
 
