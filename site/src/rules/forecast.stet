@@ -1,4 +1,5 @@
 // Decides whether a mode is viable, and finds the first year in which something gives out.
+import ./balance { exact_rise, parts_in_degree }
 import ./craft { Bay, Device, FuelLine, cold_limit, fuel_limit }
 import ./generator { Year, available_power, final_year }
 import ./mode { Mode }
@@ -6,14 +7,36 @@ import ./thermal { bays_cool_with_age, line_temperature, temperature }
 
 pub type Fault = power | cold_line(FuelLine) | cold_device(Device)
 
-pub fn is_short_of_power(mode: Mode, year: Year) -> Bool { mode.load() > available_power(year) }
+// Says when each thing gives out. It names the bays and the fuel's limit itself, and shares none of
+// the functions below, so that a slip in one of them can't change the claims too.
+spec fn gives_out(mode: Mode, year: Year, fault: Fault) -> Bool {
+  match fault {
+    :power => mode.load() > available_power(year)
+    :cold_line(line) => temperature(mode, year, :tank) < 5_000
+      or temperature(mode, year, line.through) < 5_000
+      or temperature(mode, year, line.to) < 5_000
+    :cold_device(device) => mode.is_on(device)
+      and cold_limit(device) is some(limit)
+      and temperature(mode, year, device.bay) < limit
+  }
+}
+
+pub fn is_short_of_power(mode: Mode, year: Year) -> Bool {
+  claim result == gives_out(mode, year, :power)
+
+  mode.load() > available_power(year)
+}
 
 pub fn is_line_too_cold(mode: Mode, year: Year, line: FuelLine) -> Bool {
+  claim result == gives_out(mode, year, :cold_line(line))
+
   line_temperature(mode, year, line) < fuel_limit
 }
 
 // A device that's off doesn't mind the cold.
 pub fn is_device_too_cold(mode: Mode, year: Year, device: Device) -> Bool {
+  claim result == gives_out(mode, year, :cold_device(device))
+
   limit = cold_limit(device) else return false
   mode.is_on(device) and temperature(mode, year, device.bay) < limit
 }
@@ -31,11 +54,11 @@ pub fn is_viable(mode: Mode, year: Year) -> Bool {
 
   claim if result { mode.load() <= available_power(year) }
 
-  // A mode isn't turned down without a reason.
+  // A mode is turned down if something gives out, and for no other reason.
   claim result
-    or mode.load() > available_power(year)
-    or (any bay: Bay { temperature(mode, year, bay) < 5_000 })
-    or any device: Device { is_device_too_cold(mode, year, device) }
+    == not (gives_out(mode, year, :power)
+      or (any line: FuelLine { gives_out(mode, year, :cold_line(line)) })
+      or any device: Device { gives_out(mode, year, :cold_device(device)) })
 
   not is_short_of_power(mode, year)
     and not FuelLine.all.any(line => is_line_too_cold(mode, year, line))
@@ -51,9 +74,28 @@ pub fn line_margin(mode: Mode, year: Year, line: FuelLine) -> Int {
 
 // Returns the running device that's nearest to its cold limit, and its margin in millidegrees.
 pub fn tightest_device(mode: Mode, year: Year) -> (Device, Int) {
+  claim mode.is_on(result.0)
+  claim cold_limit(result.0) is some(limit)
+    and result.1 == temperature(mode, year, result.0.bay) - limit
+  claim every device: Device {
+    if mode.is_on(device) and cold_limit(device) is some(limit) {
+      result.1 <= temperature(mode, year, device.bay) - limit
+    }
+  }
+
   margins = mode.running().filter_map(device => {
     (device, temperature(mode, year, device.bay) - try cold_limit(device))
   })
+
+  prove every device: Device {
+    if mode.is_on(device) { mode.running().has(device) }
+  }
+
+  prove every device in mode.running() {
+    if cold_limit(device) is some(limit) {
+      margins.has((device, temperature(mode, year, device.bay) - limit))
+    }
+  }
 
   margins.min_by(((_, margin)) => margin) else panic("the receiver is always running")
 }
@@ -61,6 +103,12 @@ pub fn tightest_device(mode: Mode, year: Year) -> (Device, Int) {
 // Lists all that's wrong with a mode in a year.
 pub fn faults(mode: Mode, year: Year) -> List<Fault> {
   claim result.is_empty() == is_viable(mode, year)
+
+  // It names each thing that gives out, once, and nothing else.
+  claim every fault: Fault { result.has(fault) == gives_out(mode, year, fault) }
+  claim every later in 0..result.size {
+    every earlier in 0..later { result[earlier] != result[later] }
+  }
 
   var found = List<Fault>()
   if is_short_of_power(mode, year) { found.push(:power) }
@@ -89,6 +137,16 @@ pub fn first_failure(mode: Mode, start: Year) -> Year {
 
 // The starting year counts, so a mode that gives out next year lasts for one.
 pub fn years_it_lasts(mode: Mode, start: Year) -> Int { first_failure(mode, start) - start }
+
+// The brief's rule, with no rounding in it: the fuel of a viable mode is at 5 °C or more, which is
+// 85 degrees above an unheated bay. Between them, the lines cross every bay of the two lower rows.
+pub proof fn viable_fuel_is_warm(mode: Mode, year: Year, bay: Bay) {
+  require is_viable(mode, year)
+  require bay is :particles | :tank | :fields | :port_side | :keel | :starboard_side
+  claim exact_rise(mode, year, bay) >= 85 * parts_in_degree
+
+  prove temperature(mode, year, bay) >= 5_000
+}
 
 // This is why the first failure is the end of a mode, and there's no need to look past it.
 pub proof fn never_recovers(mode: Mode, earlier: Year, later: Year) {

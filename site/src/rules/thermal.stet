@@ -55,6 +55,7 @@ fn quick_rise(mode: Mode, year: Year, bay: Bay) -> Int {
 pub fn temperature(mode: Mode, year: Year, bay: Bay) -> Millidegrees {
   spec exact = 1000 * exact_rise(mode, year, bay) + unheated * parts_in_degree
   claim result * parts_in_degree <= exact < (result + 1) * parts_in_degree
+  claim never panics
 
   rise = quick_rise(mode, year, bay)
   if rise % 1000 + most_shortfall <= 1000 { return unheated + rise / 1000 }
@@ -65,6 +66,10 @@ pub fn temperature(mode: Mode, year: Year, bay: Bay) -> Millidegrees {
 
 // A line freezes at its coldest point.
 pub fn line_temperature(mode: Mode, year: Year, line: FuelLine) -> Millidegrees {
+  spec route = [Bay.tank, line.through, line.to]
+  claim every bay in route { result <= temperature(mode, year, bay) }
+  claim any bay in route { result == temperature(mode, year, bay) }
+
   at_tank = temperature(mode, year, :tank)
   min(at_tank, min(temperature(mode, year, line.through), temperature(mode, year, line.to)))
 }
