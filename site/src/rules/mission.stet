@@ -31,6 +31,13 @@ pub MissionV1 is Json
 fn MissionV1.viable_part(self) -> Mission {
   claim never panics
 
+  // A flight that was viable all along is kept whole.
+  claim if @past.size <= final_year - first_year
+      and is_viable(@present, first_year + @past.size)
+      and (every age, mode in @past { is_viable(mode, first_year + age) }) {
+    result.past == @past and result.present == @present
+  }
+
   var mission = Mission()
   for age in 0..=min(@past.size, final_year - first_year) {
     mode = @past.get(age) else @present
@@ -68,16 +75,37 @@ pub fn Mission.switch_to(edit self, mode: Mode) -> Order {
     result.start == old @present and result.available == available_power(@year())
   }
 
+  claim if succeeds {
+    result.end().is_within(mode) and mode.is_within(result.end())
+  }
+
+  // A viable mode is only refused if there's no order of switching that reaches it.
+  claim succeeds == (is_viable(mode, @year()) and (old self).order_to(mode) succeeds)
+
   if not is_viable(mode, @year()) { fail NotViable {} }
   order = @order_to(mode)
   @present = mode
   order
 }
 
-pub fn Mission.last_good_year(self) -> Year { first_failure(@present, @year()) - 1 }
+pub fn Mission.last_good_year(self) -> Year {
+  claim @year() <= result < final_year
+  claim every year in @year()..=result { is_viable(@present, year) }
+  claim not is_viable(@present, result + 1)
+
+  first_failure(@present, @year()) - 1
+}
 
 // Flies on in the present mode. It stops short if the mode would give out.
 pub fn Mission.fly_to(edit self, year: Year) {
+  // The years already flown are kept, and each new one is flown in the present mode, which stays.
+  claim @present == old @present
+  claim @past.size >= old @past.size and @past[..old @past.size] == old @past
+  claim every mode in @past[old @past.size..] { mode == @present }
+
+  // It stops at the year that's asked for or the mode's last good one, and never goes back.
+  claim @year() == max(old @year(), min(year, old @last_good_year()))
+
   while @year() < year and is_viable(@present, @year() + 1) { @past.push(@present) }
 }
 
@@ -86,15 +114,38 @@ pub data Leg { key first: Year, last: Year, mode: Mode }
 
 pub fn Leg.bits(self) -> Int { bits_between(@mode, @first, @last + 1) }
 
+spec fn Mission.has_flown(self, leg: Leg) -> Bool {
+  leg.first <= leg.last and every year in leg.first..=leg.last {
+    leg.mode == (@past.get(year - first_year) else @present)
+  }
+}
+
 // The present year counts, in the mode that the probe is in now.
 pub fn Mission.legs(self) -> List<Leg> {
+  // The legs run from the first year to the present with no gap, each in the mode that was flown.
+  claim result.size > 0
+    and result[0].first == first_year
+    and result[result.size - 1].last == @year()
+  claim every i in 1..result.size {
+    result[i].first == result[i - 1].last + 1 and result[i].mode != result[i - 1].mode
+  }
+
+  claim every leg in result { @has_flown(leg) }
+
   var legs = List<Leg>()
   for age, mode in @past + [@present] {
+    invariant every leg in legs { @has_flown(leg) }
+    invariant legs.is_empty() or legs[legs.size - 1].last == first_year + age - 1
+
     year = first_year + age
+    prove mode == (@past.get(year - first_year) else @present)
     if legs.last()?.mode == mode {
+      prove @has_flown(legs[legs.size - 1])
       legs[legs.size - 1].last = year
+      prove @has_flown(legs[legs.size - 1])
     } else {
       legs.push(Leg { first: year, last: year, mode })
+      prove @has_flown(legs[legs.size - 1])
     }
   }
 
