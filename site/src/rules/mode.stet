@@ -41,6 +41,7 @@ pub fn Mode.with_on(self, device: Device) -> Mode {
   }
 
   claim result.load() <= @load() + device.draw
+  claim if not @is_on(device) and @is_within(result) { result.load() == @load() + device.draw }
 
   var switches = @switches
   if device.role == :transmitter {
@@ -85,4 +86,9 @@ pub spec fn Mode.is_within(self, other: Mode) -> Bool {
 pub proof fn fewer_devices_draw_less(fewer: Mode, more: Mode, missing: Device) {
   require fewer.is_within(more) and more.is_on(missing) and not fewer.is_on(missing)
   claim fewer.load() + missing.draw <= more.load()
+}
+
+pub proof fn no_more_devices_draw_no_more(fewer: Mode, more: Mode) {
+  require fewer.is_within(more)
+  claim fewer.load() <= more.load()
 }

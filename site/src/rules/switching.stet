@@ -1,7 +1,9 @@
 // Finds an order of switching that takes the probe from one mode to another, one switch at a time,
 // without ever asking for more power than there is.
 import ./craft { Device }
-import ./mode { Mode, are_rivals, fewer_devices_draw_less }
+import ./mode { Mode, are_rivals, fewer_devices_draw_less, no_more_devices_draw_no_more }
+
+part proofs/switching
 
 // One command, and the mode that it leaves the probe in.
 pub data Step { device: Device, after: Mode }
@@ -10,8 +12,11 @@ pub fn Step.is_start(self) -> Bool { @after.is_on(@device) }
 
 // Returns the milliwatts that the probe takes as the step lands, counting any surge.
 pub fn Step.demand(self) -> Int {
-  claim result >= @after.load()
-  claim if @after.is_on(@device) { result >= @after.load() + @device.surge }
+  claim if @after.is_on(@device) {
+    result == @after.load() + @device.surge
+  } else {
+    result == @after.load()
+  }
 
   @after.load() + if @is_start() { Int(@device.surge) } else { 0 }
 }
@@ -54,7 +59,15 @@ pub fn find_order(from: Mode, to: Mode, available: Int) -> Order {
   // It doesn't give up when the new mode has room for every surge.
   claim if from.load() <= available and has_room_for_any_surge(to, available) { succeeds }
 
-  if from.load() > available or to.load() > available { fail Obstacle.overload }
+  // Nor does it give up when any order at all would do.
+  claim if fails {
+    every other: Order { not other.leads(from, to, available) }
+  }
+
+  if from.load() > available or to.load() > available {
+    proof no_order_overloads(from, to, available)
+    fail Obstacle.overload
+  }
 
   var order = Order { start: from, available, steps: [] }
   order.switch_off_all_but(to)
@@ -64,18 +77,53 @@ pub fn find_order(from: Mode, to: Mode, available: Int) -> Order {
       order.end().is_on(start_order[done]) == to.is_on(start_order[done])
     }
 
+    // Nothing is paused except for a device that has to be started.
+    invariant order.keeps(from, to) or any done in 0..place {
+      to.is_on(start_order[done]) and not from.is_on(start_order[done])
+    }
+
     if order.end().is_on(device) or not to.is_on(device) { continue }
     proof fewer_devices_draw_less(order.end(), to, device)
+    prove any done in 0..=place {
+      to.is_on(start_order[done]) and not from.is_on(start_order[done])
+    }
+
     order.make_room_for(device, place)
-    if not order.has_room_for(device) { fail Obstacle.surge(device) }
+    if not order.has_room_for(device) {
+      // All that's left on has a surge at least as large, so no order could start these together.
+      spec stuck = order.end().with_on(device)
+      prove stuck.is_within(to)
+      prove every other: Device { not (are_rivals(device, other) and order.end().is_on(other)) }
+      prove stuck.load() == order.end().load() + device.draw
+      prove every done in 0..=place {
+        stuck.is_on(start_order[done]) == to.is_on(start_order[done])
+      }
+
+      prove not stuck.is_within(from)
+      proof largest_surges_first(stuck, place)
+      proof no_order_reaches(from, to, available, stuck, device.surge)
+      fail Obstacle.surge(device)
+    }
+
     order.switch_on(device)
   }
 
   order
 }
 
+spec fn Order.leads(self, from: Mode, to: Mode, available: Int) -> Bool {
+  @start == from and @available == available and to.is_within(@end())
+}
+
 spec fn has_room_for_any_surge(mode: Mode, available: Int) -> Bool {
   every device: Device { mode.load() + device.surge <= available }
+}
+
+// Says that every device that both modes run is still on.
+spec fn Order.keeps(self, from: Mode, to: Mode) -> Bool {
+  every device: Device {
+    if from.is_on(device) and to.is_on(device) { @end().is_on(device) }
+  }
 }
 
 fn Order.has_room_for(self, device: Device) -> Bool {
@@ -85,6 +133,7 @@ fn Order.has_room_for(self, device: Device) -> Bool {
 fn Order.switch_off_all_but(edit self, kept: Mode) {
   claim @start == old @start and @available == old @available
   claim @end().is_within(kept)
+  claim @keeps(old @end(), kept)
 
   for place, device in start_order {
     invariant every done in start_order[..place] { kept.is_on(done) or not @end().is_on(done) }
@@ -104,8 +153,12 @@ fn Order.make_room_for(edit self, device: Device, place: Size) {
   }
 
   claim if old @has_room_for(device) { @has_room_for(device) }
+  claim @has_room_for(device)
+    or every later in place + 1..start_order.size { not @end().is_on(start_order[later]) }
 
   for later in reverse place + 1..start_order.size {
+    invariant every done in later..start_order.size { not @end().is_on(start_order[done]) }
+
     if @has_room_for(device) { return }
     if @end().is_on(start_order[later]) { @switch_off(start_order[later]) }
   }
