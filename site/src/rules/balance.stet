@@ -114,6 +114,7 @@ proof fn any_gains_balance(gains: [Int], rises: [Int], bay: Bay) {
     rises[Int(it)] == Bay.all.sum(source => response(source, it) * gains[Int(source)])
   }
 
+  // Taken a bay at a time, it's just a sum of constants times the gains.
   claim heat_lost(rises, bay) == parts_in_degree * gains[Int(bay)] by { cases bay }
 }
 

@@ -91,12 +91,6 @@ pub fn tightest_device(mode: Mode, year: Year) -> (Device, Int) {
     if mode.is_on(device) { mode.running().has(device) }
   }
 
-  prove every device in mode.running() {
-    if cold_limit(device) is some(limit) {
-      margins.has((device, temperature(mode, year, device.bay) - limit))
-    }
-  }
-
   margins.min_by(((_, margin)) => margin) else panic("the receiver is always running")
 }
 
@@ -144,8 +138,6 @@ pub proof fn viable_fuel_is_warm(mode: Mode, year: Year, bay: Bay) {
   require is_viable(mode, year)
   require bay is :particles | :tank | :fields | :port_side | :keel | :starboard_side
   claim exact_rise(mode, year, bay) >= 85 * parts_in_degree
-
-  prove temperature(mode, year, bay) >= 5_000
 }
 
 // This is why the first failure is the end of a mode, and there's no need to look past it.

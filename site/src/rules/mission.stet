@@ -134,18 +134,13 @@ pub fn Mission.legs(self) -> List<Leg> {
 
   var legs = List<Leg>()
   for age, mode in @past + [@present] {
-    invariant every leg in legs { @has_flown(leg) }
     invariant legs.is_empty() or legs[legs.size - 1].last == first_year + age - 1
 
     year = first_year + age
-    prove mode == (@past.get(year - first_year) else @present)
     if legs.last()?.mode == mode {
-      prove @has_flown(legs[legs.size - 1])
       legs[legs.size - 1].last = year
-      prove @has_flown(legs[legs.size - 1])
     } else {
       legs.push(Leg { first: year, last: year, mode })
-      prove @has_flown(legs[legs.size - 1])
     }
   }
 

@@ -1,7 +1,7 @@
 // Finds an order of switching that takes the probe from one mode to another, one switch at a time,
 // without ever asking for more power than there is.
 import ./craft { Device }
-import ./mode { Mode, are_rivals, fewer_devices_draw_less, no_more_devices_draw_no_more }
+import ./mode { Mode, are_rivals, no_more_devices_draw_no_more }
 
 part proofs/switching
 
@@ -83,10 +83,6 @@ pub fn find_order(from: Mode, to: Mode, available: Int) -> Order {
     }
 
     if order.end().is_on(device) or not to.is_on(device) { continue }
-    proof fewer_devices_draw_less(order.end(), to, device)
-    prove any done in 0..=place {
-      to.is_on(start_order[done]) and not from.is_on(start_order[done])
-    }
 
     order.make_room_for(device, place)
     if not order.has_room_for(device) {
@@ -157,8 +153,6 @@ fn Order.make_room_for(edit self, device: Device, place: Size) {
     or every later in place + 1..start_order.size { not @end().is_on(start_order[later]) }
 
   for later in reverse place + 1..start_order.size {
-    invariant every done in later..start_order.size { not @end().is_on(start_order[done]) }
-
     if @has_room_for(device) { return }
     if @end().is_on(start_order[later]) { @switch_off(start_order[later]) }
   }

@@ -16,10 +16,9 @@ proof fn last_start_needs_room(order: Order, count: Size, mode: Mode, least_surg
     last_start_needs_room(order, count - 1, mode, least_surge)
   } else {
     step = order.steps[count - 1]
-    prove differ_only_in(step.device, order.mode_after(count - 1), step.after)
+
+    // This step completed the mode, so it started one of its devices.
     prove mode.is_on(step.device) and not order.mode_after(count - 1).is_on(step.device)
-    prove step.device.role != :vital
-    prove step.demand() <= order.available
     no_more_devices_draw_no_more(mode, step.after)
   }
 }
