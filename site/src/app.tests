@@ -4,13 +4,28 @@ import ./rules/craft { Device }
 
 with test_tabs
 
+// Some of the cold limits are never reached, so only this would notice a slip in one of those.
 test "the handbook gives each device's figures" {
   tab = open_tab("/")
   tab.click("Handbook")
-  rows = tab.texts(css(".handbook tbody tr"))
-  expect rows.size == 16
-  expect rows[5] == "Camera 11,240 mW 5,600 mW 520 bit/s 8.0°"
-  expect rows[15] == "Starboard heater 6,800 mW – – –"
+  expect tab.texts(css(".handbook tbody tr")) == [
+    "Command receiver 18,600 mW – – −20.0°",
+    "Flight computer 27,250 mW – – −20.0°",
+    "Low-rate radio 9,450 mW 3,100 mW 420 bit/s −10.0°",
+    "Mid-rate radio 18,900 mW 6,200 mW 900 bit/s −10.0°",
+    "High-rate radio 33,800 mW 9,400 mW 1,500 bit/s −10.0°",
+    "Camera 11,240 mW 5,600 mW 520 bit/s 8.0°",
+    "Spectrometer 8,630 mW 4,800 mW 310 bit/s 4.0°",
+    "Plasma probe 7,310 mW 2,700 mW 210 bit/s −15.0°",
+    "Magnetometer 3,070 mW 600 mW 90 bit/s −25.0°",
+    "Ray telescope 5,420 mW 1,900 mW 130 bit/s −15.0°",
+    "Dust counter 4,180 mW 1,200 mW 60 bit/s −15.0°",
+    "Optics heater 5,500 mW – – –",
+    "Tank heater 6,400 mW – – –",
+    "Port heater 3,600 mW – – –",
+    "Keel heater 4,400 mW – – –",
+    "Starboard heater 6,800 mW – – –",
+  ]
   tab.press("escape")
   expect tab.count(css("dialog")) == 0
 }
