@@ -2,7 +2,7 @@
 import fields
 import ./rules/craft { Bay, Device, FuelLine, fuel_limit }
 import ./rules/downlink { bits_between, capacity, gathered, lost, sent }
-import ./rules/forecast { faults, first_failure }
+import ./rules/forecast { faults, first_failure, is_viable }
 import ./rules/generator { Year, available_power }
 import ./rules/mission { Mission }
 import ./rules/mode { Mode }
@@ -22,6 +22,13 @@ pub data Section { key title: Text, headings: List<Text>, rows: List<Row>, note:
 pub data Sheet { title: Text, verdict: Text, faults: List<Text>, sections: List<Section> }
 
 pub fn Sheet.new(mission: Mission, mode: Mode) -> Sheet {
+  // The sheet calls a mode viable just when it is.
+  claim if is_viable(mode, mission.year()) {
+    result.verdict.starts_with("Viable through ")
+  } else {
+    result.verdict == "Not viable."
+  }
+
   year = mission.year()
   failure = first_failure(mode, year)
 

@@ -130,7 +130,11 @@ pub fn first_failure(mode: Mode, start: Year) -> Year {
 }
 
 // The starting year counts, so a mode that gives out next year lasts for one.
-pub fn years_it_lasts(mode: Mode, start: Year) -> Int { first_failure(mode, start) - start }
+pub fn years_it_lasts(mode: Mode, start: Year) -> Int {
+  claim result >= 0 and (result > 0) == is_viable(mode, start)
+
+  first_failure(mode, start) - start
+}
 
 // The brief's rule, with no rounding in it: the fuel of a viable mode is at 5 °C or more, which is
 // 85 degrees above an unheated bay. Between them, the lines cross every bay of the two lower rows.

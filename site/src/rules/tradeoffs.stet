@@ -26,6 +26,8 @@ fn heater_choices(payload: Mode) -> List<Mode> { combinations(payload, devices_w
 // Keeps the mode's instruments and transmitter, and picks the heaters that make them last longest.
 // Among equals, it takes the least power.
 pub fn with_best_heaters(mode: Mode) -> Candidate {
+  claim result.fails_in == first_failure(result.mode, first_year)
+
   payload = Mode.of(mode.running().filter(device => device.role != :heater))
   candidates = heater_choices(payload)
     .map(it => Candidate { mode: it, fails_in: first_failure(it, first_year) })

@@ -31,6 +31,39 @@ test "no mode beats the best offers, and each lasts as long as it says" (
   }
 }
 
+// A generated mode is seldom viable in a generated year, so this tries all of those that are.
+test "every viable mode is matched by an offer, and no offer is beaten by another" {
+  set_time_limit(120s)
+  endings = all_modes().map(mode => (mode, first_failure(mode, first_year)))
+  for year in first_year..=last_possible_year {
+    best = best_offers(year)
+    for (mode, failure) in endings {
+      if failure <= year { continue }
+      expect best.any(it => it.years >= failure - year and it.rate >= sent(mode, year))
+    }
+
+    for i in 1..best.size {
+      expect best[i - 1].years < best[i].years and best[i - 1].rate > best[i].rate
+    }
+
+    for offer in offers(year) {
+      expect offer.years == years_it_lasts(offer.mode, year) and is_viable(offer.mode, year)
+    }
+  }
+}
+
+test "the best heaters keep the payload, and no others last longer or as long on less" {
+  set_time_limit(120s)
+  for payload in payloads() {
+    choices = heater_choices(payload)
+    best = with_best_heaters(choices[choices.size - 1])
+    expect choices.has(best.mode)
+    for other in choices {
+      expect (first_failure(other, first_year), -other.load()) <= (best.fails_in, -best.mode.load())
+    }
+  }
+}
+
 test "the inherited payload lasts longest with no heaters" {
   best = with_best_heaters(inherited)
   expect best

@@ -58,3 +58,36 @@ test "the preview counts from the present year" {
   tab.hover("Camera")
   expect tab.has_text(css(".caption"), "and last 6 years.")
 }
+
+test "nothing on the page calls a mode viable with its line at 4.9996°" {
+  tab = open_tab("/")
+  tab.click("Fly to 2073")
+  for label in ["Camera", "Ray telescope", "Dust counter", "Port heater", "Optics heater"] {
+    tab.click(label)
+  }
+
+  tab.hover("Tank heater")
+  expect tab.has_text(css(".caption"), "and not be viable.")
+  tab.click("Tank heater")
+  expect tab.texts(css(".verdict .eyebrow, .headline > *")) == ["Your draft", "Not viable"]
+  expect tab.texts(css(".faults li"))
+    == ["2073 The starboard line is at 4.9°, below its limit of 5.0°."]
+  expect tab.texts(css(".gauge.frozen")) == ["Starboard line 4.9° (too cold)"]
+  expect tab.count(css(".years .viable")) == 0 and tab.is_disabled("Send to probe")
+  tab.click("Mode sheet")
+  expect tab.texts(css(".finding b")) == ["Not viable."]
+}
+
+test "a radio that's too cold is named beside the lines" {
+  tab = open_tab("/")
+  for label in [
+    "Low-rate radio", "Camera", "Spectrometer", "Plasma probe", "Magnetometer", "Ray telescope",
+    "Dust counter", "Port heater", "Keel heater",
+  ] {
+    tab.click(label)
+  }
+
+  expect tab.texts(css(".faults li")).last()
+    == "2071 The low-rate radio is at −16.1°, below its limit of −10.0°."
+  expect tab.texts(css(".switch.frozen .name")) == ["Low-rate radio"]
+}
