@@ -67,4 +67,9 @@ test "a phone keeps the gist of the verdict above the cutaway" {
   tab.resize(390, 800)
   tab.click("Camera")
   expect tab.texts(css(".glance > *")) == ["Lasts 8 years", "116.3 W of 132.4 W", "800 bit/s"]
+  tab.click("Discard")
+  tab.click("Fly to 2073")
+  expect tab.texts(css(".glance > *")) == ["Lasts 1 year", "127.5 W of 128.3 W", "1,320 bit/s"]
+  tab.click("Tank heater")
+  expect tab.texts(css(".glance > b")) == ["Not viable"]
 }

@@ -48,6 +48,11 @@ test "every viable mode is matched by an offer, and no offer is beaten by anothe
 
     for offer in offers(year) {
       expect offer.years == years_it_lasts(offer.mode, year) and is_viable(offer.mode, year)
+
+      // Of those that tie, the one that takes the least power is offered.
+      if best.first_where(it => (it.years, it.rate) == (offer.years, offer.rate)) is some(chosen) {
+        expect chosen.mode.load() <= offer.mode.load()
+      }
     }
   }
 }

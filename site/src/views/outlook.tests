@@ -49,6 +49,16 @@ test "looking ahead ages the cutaway, and leaves the verdict alone" {
   expect tab.texts(css(".verdict h2")) == ["Lasts 8 years"]
 }
 
+test "the slider marks as viable only the years from the present to the last good one" {
+  tab = open_tab("/")
+  tab.click("Fly a year")
+
+  // The marks begin at 2071, and the mode fails in 2074.
+  marks =
+    List.filled_by(5, i => tab.attribute(css(".years span:nth-child({i + 1})"), "class") else "")
+  expect marks == ["flown", "viable", "viable", "failing", ""]
+}
+
 test "the cutaway marks a cold instrument and an overloaded generator" {
   tab = open_tab("/")
   tab.type("Look ahead", "2073")

@@ -66,3 +66,35 @@ test "a later sheet counts only the years that are left" {
     == ["Petrel mode sheet, 2073", "Viable through 2073. Lasts 1 year, and sends home 41.7 Gbit."]
   expect rows(tab, 3)[0] == "Generator 128,336 mW 126,331 mW"
 }
+
+test "the sheet's order counts each surge, and the file has every row that the screen does" {
+  tab = open_tab("/")
+  tab.click("Starboard heater")
+  tab.click("Mid-rate radio")
+  tab.click("Mode sheet")
+  expect rows(tab, 4) == [
+    "1. Switch off the high-rate radio 93,700 mW 38,700 mW",
+    "2. Switch on the mid-rate radio 118,800 mW 13,600 mW",
+    "3. Switch on the starboard heater 119,400 mW 13,000 mW",
+  ]
+
+  // The power runs out in 2078, when the probe is 154 AU from home.
+  expect rows(tab, 3)[4..]
+    == ["Link 900 bit/s 743 bit/s", "Sent home 900 bit/s 743 bit/s", "Lost 420 bit/s 577 bit/s"]
+
+  tab.click("Download")
+  [file] = tab.downloads() else panic("expected one download")
+  lines = file.text().lines().map(line => line.words().list().join(" "))
+  shown = [1, 2, 3, 4].flat_map(section => rows(tab, section))
+  expect shown.size == 16 + 12 + 7 + 3
+  expect lines.filter(line => shown.has(line)) == shown
+}
+
+test "the sheet gives no order to a mode that takes too much power" {
+  tab = open_tab("/")
+  tab.click("Tank heater")
+  tab.click("Mode sheet")
+  expect tab.texts(css(".finding p")) == ["Not viable.", "2071: The generator is 1,500 mW short."]
+  expect rows(tab, 4).is_empty()
+  expect tab.has_text(css(".sections > section:nth-child(4)"), "takes more power than there is")
+}

@@ -91,3 +91,11 @@ test "a radio that's too cold is named beside the lines" {
     == "2071 The low-rate radio is at −16.1°, below its limit of −10.0°."
   expect tab.texts(css(".switch.frozen .name")) == ["Low-rate radio"]
 }
+
+test "a cold instrument is given the temperature of its own bay" {
+  tab = open_tab("/")
+  tab.click("High-rate radio")
+  tab.click("Spectrometer")
+  expect tab.texts(css(".faults li")).last()
+    == "2071 The camera is at −0.3°, below its limit of 8.0°."
+}
