@@ -28,22 +28,36 @@ These are proved, for every mode and year:
   them. Nor is the flight computer, and the radio is never in two modes at once.
 - **No step of a switching order exceeds the available power,** in whole milliwatts, counting the
   surge as a device starts. Each step moves one switch, and the order leads from the present mode to
-  the one asked for. An order is always found if both modes fit and the new one has room for the
-  largest surge.
-- **A mode that leaves any bay on a fuel line's route below 5 °C is never viable,** and nor is one
-  that takes more power than there is.
+  the one asked for. An order is found whenever any exists.
+- **A mode that leaves any bay on a fuel line's route below 5 °C is never viable,** by however
+  little. Each temperature is the one exact solution of the heat balance, rounded down to a
+  thousandth of a degree, so rounding never changes a verdict.
+- A mode is viable unless it takes more power than there is, a fuel line is too cold, or a running
+  device is. Its list of faults has each of those once, and nothing else. The mode sheet's verdict
+  says "Viable" just when it is.
 - The year given for a failure is the first in which the mode isn't viable, and it never recovers.
-- The probe is never left in, or flown into, a year in which its mode isn't viable.
+- The probe is never left in, or flown into, a year in which its mode isn't viable. It refuses a
+  viable mode only if no order reaches it.
+- Flying keeps the present mode and the years already flown. It stops at the year asked for or at
+  the mode's last good year, whichever is first, and never goes back. The log's legs cover each
+  year once, in the mode that was flown.
 - Switching something off never warms a bay, and nor does age.
 
-The proofs take the loads and temperatures as the code works them out. These are only tested:
+The proofs stop at the probe's figures, and at the edge of the screen. They take as given the tables
+in craft.stet, the generator's curves, and the sums that define a mode's load and the heat that a
+bay gains and loses. Most say nothing of a call that panics, though working out a temperature is
+proved not to. These are only tested:
 
-- Adding up a load, and settling the temperatures. They're checked against each bay's heat balance,
-  and against figures from a separate model that solved the balance exactly.
-- The cold limits of the instruments, the data rates and totals, the trade-offs and the score.
-- That an order is found whenever any exists, which is compared with a search of every order, and
-  that every viable mode can be started from nothing.
-- What the page shows, saving and undo. A saved flight that breaks a rule isn't read.
+- Those figures and sums. A plain model with its own copy of them has to agree on when and why each
+  of the 8,192 modes fails, and each device's figures are read back from the handbook.
+- That every viable mode can be started from nothing, which is tried for all of them.
+- The trade-offs and the best heaters, which are compared with every mode.
+- The data rates and totals, and the score.
+- What the page shows, the rest of the mode sheet, saving and undo.
+
+A saved flight is checked against the rules each time that it's loaded, and isn't read if it breaks
+one. The first version of the page could fly a mode for a year too long, so a flight that it saved
+is taken back to its last viable year, or to the start if it has none.
 
 Printing is left to the browser, and isn't tested.
 
@@ -62,8 +76,9 @@ Printing is left to the browser, and isn't tested.
 
 ## The code
 
-site/src/rules has the rules, with no vars or views. site/src/desk.stet holds the page's state, and
-site/src/views draws it.
+site/src/rules has the rules, with no vars or views. There, balance.stet states the heat balance and
+solves it exactly, and model.tests has the plain model. site/src/desk.stet holds the page's state,
+and site/src/views draws it.
 
 It uses Stet's look, tabs, dialog, toasts, tooltips, shortcuts, icons, data_table and undo. It
 leaves out extra/sortable, since the order of switching is worked out and not dragged. That order

@@ -86,7 +86,6 @@ pub fn find_order(from: Mode, to: Mode, available: Int) -> Order {
 
     order.make_room_for(device, place)
     if not order.has_room_for(device) {
-      // All that's left on has a surge at least as large, so no order could start these together.
       spec stuck = order.end().with_on(device)
       prove stuck.is_within(to)
       prove every other: Device { not (are_rivals(device, other) and order.end().is_on(other)) }
@@ -95,7 +94,10 @@ pub fn find_order(from: Mode, to: Mode, available: Int) -> Order {
         stuck.is_on(start_order[done]) == to.is_on(start_order[done])
       }
 
+      // One of these has to be started, by any order.
       prove not stuck.is_within(from)
+
+      // Each has a surge at least as large as this one's, so the last to start wouldn't fit.
       proof largest_surges_first(stuck, place)
       proof no_order_reaches(from, to, available, stuck, device.surge)
       fail Obstacle.surge(device)
