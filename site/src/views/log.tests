@@ -56,3 +56,22 @@ test "a flight that keeps changing its mode is logged in full" {
   // From 2089 on, only one offer lasts into the next year.
   expect spans == List.filled_by(18, i => "{2071 + i}") + ["2089–2092"]
 }
+
+test "a flight that stops in the radio's last good year doesn't beat a perfect one" {
+  set_time_limit(2m)
+  tab = open_tab("/")
+  for _ in 2071..2090 {
+    tab.click("Trade-offs")
+    tab.click(css(".offers li:first-child button"))
+    if tab.texts(css(".verdict h2")) == ["Lasts 1 year"] {
+      tab.click(css(".offers li:nth-child(2) button"))
+    }
+
+    if not tab.is_disabled("Send to probe") { tab.click("Send to probe") }
+    wait(30s)
+    tab.click("Fly a year")
+  }
+
+  tab.click("Log")
+  expect tab.texts(css(".score b")) == ["542.0 Gbit", "100%"]
+}
