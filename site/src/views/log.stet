@@ -4,11 +4,10 @@ import extra/data_table
 import ../desk
 import ../rules/generator { first_year }
 import ../rules/mission { Leg }
-import ../rules/tradeoffs { last_possible_year, most_bits_possible }
+import ../rules/score { Score }
+import ../rules/tradeoffs { last_possible_year }
 import ../wording { gigabits, years }
 import ./device_icons { DeviceIcons }
-
-const best_total = most_bits_possible()
 
 data Entry { first: Int, span: Text, bits: Int }
 Entry is fields.Fields
@@ -22,7 +21,7 @@ pub view FlightLog() {
   ]
   live entries = data_table.table(@legs.map(entry_for), entry => entry.span, @columns)
 
-  <Score/>
+  <Scorecard/>
   <data_table.Table table={@entries} label="Flight log" cards={false} class="log">
     view cell(entry, field) {
       match field {
@@ -41,23 +40,23 @@ fn entry_for(leg: Leg) -> Entry {
   Entry { first: leg.first, span, bits: leg.bits() }
 }
 
-view Score() {
-  live total = desk.mission.bits_sent()
+view Scorecard() {
+  live score = Score.of(desk.mission)
 
   <div class="score">
     if desk.is_last_year {
       <h3>"You kept the Petrel going for {years(desk.year - first_year + 1)}."</h3>
     }
     <p>
-      <b>{gigabits(@total)}</b>
+      <b>{gigabits(@score.bits)}</b>
       " sent through {desk.year}. That's "
-      <b>"{@total * 100 / best_total}%"</b>
-      " of the {gigabits(best_total)} that a perfect flight to {last_possible_year} would send."
+      <b>"{@score.share}%"</b>
+      " of the {gigabits(@score.perfect_bits)} that a perfect flight to {last_possible_year} would send."
     </p>
     <progress
       aria-label="Share of a perfect flight"
       max="100"
-      value={@total * 100 / best_total}
+      value={@score.share}
     ></progress>
   </div>
 }
