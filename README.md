@@ -10,7 +10,7 @@ This page shows how many years each arrangement can last, and what gives out fir
 - **Switching order** lists the commands from the present mode, and **Mode sheet** gives the whole
   mode to print or download.
 - **Send** the draft to the probe, **fly on** until it's about to fail, and find a leaner one. The
-  **Log** scores your flight against a perfect one.
+  **Log** scores your flight against a perfect one to the same year.
 
 The flight is saved in the browser, and each change can be undone. There's no server.
 

@@ -61,12 +61,12 @@ pub fn best_offers(year: Year) -> List<Offer> {
   best.reversed()
 }
 
-// The most that a whole flight can send. Each year's mode has to last into the next, except the
-// last.
-pub fn most_bits_possible() -> Int {
+// The most that a flight can send through its last year. Each year's mode has to last into the
+// next, except that one's.
+pub fn most_bits_possible(last: Year) -> Int {
   var bits = 0
-  for year in first_year..=last_possible_year {
-    needed = min(year + 1, last_possible_year)
+  for year in first_year..=last {
+    needed = min(year + 1, last)
     bits += catalog.filter(it => it.fails_in > needed).map(it => bits_in_year(it.mode, year)).max()
       else 0
   }

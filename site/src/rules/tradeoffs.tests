@@ -93,5 +93,5 @@ test "a flight that takes the best offer each year sends the most that's possibl
   }
 
   expect mission.year() == 2092
-  expect mission.bits_sent() == most_bits_possible()
+  expect mission.bits_sent() == most_bits_possible(2092)
 }

@@ -5,7 +5,6 @@ import ../desk
 import ../rules/generator { first_year }
 import ../rules/mission { Leg }
 import ../rules/score { Score }
-import ../rules/tradeoffs { last_possible_year }
 import ../wording { gigabits, years }
 import ./device_icons { DeviceIcons }
 
@@ -51,12 +50,8 @@ view Scorecard() {
       <b>{gigabits(@score.bits)}</b>
       " sent through {desk.year}. That's "
       <b>"{@score.share}%"</b>
-      " of the {gigabits(@score.perfect_bits)} that a perfect flight to {last_possible_year} would send."
+      " of the {gigabits(@score.perfect_bits)} that a perfect flight to {desk.year} would send."
     </p>
-    <progress
-      aria-label="Share of a perfect flight"
-      max="100"
-      value={@score.share}
-    ></progress>
+    <progress aria-label="Share of a perfect flight" max="100" value={@score.share}></progress>
   </div>
 }

@@ -74,4 +74,5 @@ test "a flight that stops in the radio's last good year doesn't beat a perfect o
 
   tab.click("Log")
   expect tab.texts(css(".score b")) == ["542.0 Gbit", "100%"]
+  expect tab.has_text(css(".score"), "of the 542.0 Gbit that a perfect flight to 2090")
 }
