@@ -141,3 +141,12 @@ test "the page goes on working when nothing can be saved" {
   tab.click("Camera")
   expect standing(tab) == ["2071", "Your draft · viable through 2078"]
 }
+
+const unread = "The saved flight couldn't be read, so this is a new one."
+
+test "a flight that a later version saved isn't dropped without a word" {
+  tab = open_tab("/")
+  tab.store(:local, "petrel", saved_flight([inherited.running()], inherited.running(), version: 3))
+  tab.reload()
+  expect standing(tab) == fresh and tab.is_visible(unread)
+}
