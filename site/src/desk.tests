@@ -150,3 +150,27 @@ test "a flight that a later version saved isn't dropped without a word" {
   tab.reload()
   expect standing(tab) == fresh and tab.is_visible(unread)
 }
+
+test "however a save is damaged, the page either shows its year or says that it couldn't" {
+  set_time_limit(2m)
+  warm = inherited.running()
+  whole = saved_flight([warm], warm)
+  var saves = [whole, saved_flight(List.filled(100, warm), warm)]
+    + List.filled_by(5, fifths => "{whole.first_bytes(1 + whole.size * fifths / 5)}")
+  for device in Device.all {
+    flipped = Device.all.filter(other => warm.has(other) != (other == device))
+    saves += [saved_flight([flipped], warm), saved_flight([warm], flipped)]
+  }
+
+  tab = open_tab("/")
+  expect not tab.is_visible(unread)
+  for save in saves {
+    tab.store(:local, "petrel", save)
+    tab.reload()
+    expect (standing(tab)[0], tab.is_visible(unread)) is ("2072", false) | ("2071", true)
+
+    // Once a new flight is saved, there's no more to say.
+    tab.click("Camera")
+    expect not tab.is_visible(unread)
+  }
+}
