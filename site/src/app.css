@@ -1,4 +1,5 @@
 .page { max-width: 112rem; margin: 0 auto; padding: 0 1.5rem 2rem; background: none; color: var(--ink) }
+.alert { margin: 0 0 1rem }
 
 main {
   display: grid;

@@ -36,6 +36,7 @@ pub live draft = @plan.value.draft
 pub live can_undo = @history.can_undo()
 pub live can_redo = @history.can_redo()
 pub live is_fresh = @plan.value == Plan {}
+pub live is_save_unreadable = @plan.is_unreadable
 pub live year = @mission.year()
 pub live shown_year: Year = max(@year, @future_year else first_year)
 pub live is_changed = @draft != @mission.present
