@@ -76,3 +76,14 @@ test "a flight that stops in the radio's last good year doesn't beat a perfect o
   expect tab.texts(css(".score b")) == ["542.0 Gbit", "100%"]
   expect tab.has_text(css(".score"), "of the 542.0 Gbit that a perfect flight to 2090")
 }
+
+test "the keyboard can find out which heaters a leg ran" {
+  tab = open_tab("/")
+  tab.click("Log")
+  tab.focus("Sent home")
+  tab.press("tab")
+  wait(1s)
+  expect tab.texts(css("[role=tooltip]")) == [
+    "High-rate radio, Camera, Spectrometer, Plasma probe, Magnetometer, Ray telescope, Dust counter, Port heater, Keel heater",
+  ]
+}
