@@ -31,7 +31,9 @@ view Page() {
   >
     <Masthead/>
     if desk.is_save_unreadable {
-      <p class="alert warning" role="alert">"The saved flight couldn't be read, so this is a new one."</p>
+      <p class="alert warning" role="alert">
+        "The saved flight couldn't be read, so this is a new one."
+      </p>
     }
     <main>
       <div class="stage">

@@ -40,6 +40,16 @@ test "every topic fits a phone" {
   }
 }
 
+// A tip inside a button is let off, since pressing an offer shows its mode in the cutaway.
+test "no tip is for the pointer alone" {
+  tab = open_tab("/")
+  tab.click("Mid-rate radio")
+  tab.click(each("Outlook", "Trade-offs", "Switching order", "Log", "Handbook", "Mode sheet"))
+  stop = ":is(button, [tabindex='0'][data-tip])"
+  expect tab.count(css("[data-tip]")) > 0
+  expect tab.count(css("[data-tip]:not({stop}, {stop} *)")) == 0
+}
+
 test "whatever is done to the page, the receiver stays on" {
   set_time_limit(2m)
   tab = open_tab("/")
