@@ -2,11 +2,13 @@ import icons { Icon }
 import ../rules/craft { Device }
 import ../rules/mode { Mode }
 
-// A mode at a glance. The vital devices are left out, since they're in every mode.
-pub view DeviceIcons(mode: Mode) {
+// A mode at a glance. The vital devices are left out, since they're in every mode. Outside a
+// button it should be a tab stop, so that the keyboard can bring up the names too.
+pub view DeviceIcons(mode: Mode, is_tab_stop: Bool = false) {
   live devices = mode.running().filter(device => device.role != :vital)
+  live names = @devices.map(device => device.label).join(", ")
 
-  <span class="devices" role="img" aria-label={@devices.map(device => device.label).join(", ")}>
+  <span class="devices" role="img" aria-label={@names} tabindex={if is_tab_stop { 0 } else { none }} data-tip={if is_tab_stop { @names } else { none }}>
     for device in @devices {
       <span class="role-{device.role.name}" data-tip={device.label}>
         <DeviceIcon device={device}/>

@@ -27,7 +27,7 @@ pub view FlightLog() {
         "span" => "{entry.span}"
         "bits" => "{gigabits(entry.bits)}"
         else => if @legs.first_where(leg => leg.first == entry.first) is some(leg) {
-          <DeviceIcons mode={leg.mode}/>
+          <DeviceIcons mode={leg.mode} is_tab_stop={true}/>
         }
       }
     }
