@@ -48,3 +48,11 @@ test "the slider can't look at a year that has gone, and flying brings it back t
   tab.type("Look ahead", "2071")
   expect tab.value("Look ahead") == "2073"
 }
+
+test "a year that the slider refused doesn't come back after Undo" {
+  tab = open_tab("/")
+  tab.click("Fly to 2073")
+  tab.type("Look ahead", "2072")
+  tab.click("Undo")
+  expect tab.texts(css("output, .stamp")) == ["2071"]
+}
