@@ -56,3 +56,19 @@ test "a year that the slider refused doesn't come back after Undo" {
   tab.click("Undo")
   expect tab.texts(css("output, .stamp")) == ["2071"]
 }
+
+test "however the year changes, the cutaway shows the new one" {
+  (tab, other) = (open_tab("/"), open_tab("/"))
+  tab.click("Fly a year")
+  tab.click("Fly a year")
+  tab.click("Undo")
+  tab.type("Look ahead", each("2072", "2090"))
+  if each(true, false) {
+    tab.click(each("Undo", "Redo", "Fly a year", "Start over"))
+  } else {
+    other.click(each("Fly a year", "Start over"))
+  }
+
+  [year] = tab.texts(css(".standing div:first-child dd")) else panic("expected one year")
+  expect year != "2072" and tab.texts(css("output, .stamp")) == [year]
+}
