@@ -23,7 +23,7 @@ var history = undo.History<Plan>.new()
 // The switch that the pointer or the focus is on, whose effect is shown before it's pressed.
 pub var eyed: Device? = none
 
-// The cutaway can show the draft as it would be in a later year.
+// The cutaway can show the draft as it would be in a later year, until the present one changes.
 var future_year: Year? = none
 
 // The commands that were just sent. The mission takes the new mode at once, and this only replays
@@ -86,7 +86,6 @@ pub fn fly_to(later: Year) {
   var flown = @mission
   flown.fly_to(later)
   change_plan(Plan { mission: flown, draft: @draft })
-  @future_year = none
 }
 
 pub fn start_over() {
@@ -112,12 +111,14 @@ fn change_plan(changed: Plan) {
 fn save(changed: Plan) {
   end_replay()
   @eyed = none
+  if changed.mission.year() != @year { @future_year = none }
   @plan.set(changed)
 }
 
 // Undo would otherwise erase what the other tab did.
 fn adopt_other_tab() {
   end_replay()
+  @future_year = none
   @history.clear()
 }
 

@@ -8,7 +8,13 @@ pub view DeviceIcons(mode: Mode, is_tab_stop: Bool = false) {
   live devices = mode.running().filter(device => device.role != :vital)
   live names = @devices.map(device => device.label).join(", ")
 
-  <span class="devices" role="img" aria-label={@names} tabindex={if is_tab_stop { 0 } else { none }} data-tip={if is_tab_stop { @names } else { none }}>
+  <span
+    class="devices"
+    role="img"
+    aria-label={@names}
+    tabindex={if is_tab_stop { 0 } else { none }}
+    data-tip={if is_tab_stop { @names } else { none }}
+  >
     for device in @devices {
       <span class="role-{device.role.name}" data-tip={device.label}>
         <DeviceIcon device={device}/>
