@@ -65,6 +65,11 @@ pub fn Mission.order_to(self, mode: Mode) -> Order {
     result.end().is_within(mode) and mode.is_within(result.end())
   }
 
+  // It only gives up if no order at all would get there on this year's power.
+  claim if fails {
+    every other: Order { not other.leads(@present, mode, available_power(@year())) }
+  }
+
   find_order(@present, mode, available_power(@year()))
 }
 

@@ -109,7 +109,7 @@ pub fn find_order(from: Mode, to: Mode, available: Int) -> Order {
   order
 }
 
-spec fn Order.leads(self, from: Mode, to: Mode, available: Int) -> Bool {
+pub spec fn Order.leads(self, from: Mode, to: Mode, available: Int) -> Bool {
   @start == from and @available == available and to.is_within(@end())
 }
 
