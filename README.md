@@ -6,19 +6,38 @@ This page shows how many years each arrangement can last, and what gives out fir
 
 - **Press the switches** in the cutaway to draft a mode. Pointing at one previews what it would do,
   and the slider shows the draft in a later year.
-- **Outlook** charts power, warmth and data. **Trade-offs** has the best modes for each lifetime.
+- **Outlook** charts power, warmth and data. **Trade-offs** has the best modes for each lifetime, with
+  the rate that each sends this year.
 - **Switching order** lists the commands from the present mode, and **Mode sheet** gives the whole
   mode to print or download.
 - **Send** the draft to the probe, **fly on** until it's about to fail, and find a leaner one. The
   **Log** scores your flight against a perfect one to the same year.
 
-The flight is saved in the browser, and each change can be undone. There's no server.
+The flight is saved in the browser, and there's no server. Each change can be undone, until the page
+is reloaded or another tab changes the flight.
 
     stet run --watch    # serves it at http://127.0.0.1:8080
     stet prove
     stet test
 
 It's written in Stet, whose pages are experimental. It has only been tried in Chromium.
+
+## Questions for the owner
+
+- **Should Start over ask first?** It doesn't, so if the page is reloaded before Undo is pressed,
+  the flight is gone.
+- **Should an order of switching mind the cold?** Its steps are taken to be too quick for a bay to
+  cool or warm, so only their power is checked. Changing the first mode's radio passes through a
+  state that would settle with the starboard line at 0.7°. Going from the longest-lived mode to the
+  busiest starts the camera at −4.3°, though its limit is 8°. A draft that would freeze a line is
+  still shown its order, though it can't be sent.
+- **Should a mode keep the data of its last good year?** The present year counts in whichever mode
+  was sent last, and the probe has to leave a mode in its last good year to fly on. So the first
+  mode's sheet promises 125.0 Gbit, but a flight that goes on logs 83.3 for it, and "Sent so far"
+  falls when a leaner mode is sent. Counting only finished years would stop the fall.
+- **Should a mode with the radio off be viable?** It is, and no other can reach 2092.
+- **Should anything mind being hot, or being cold while it's off?** Nothing does. The hottest bay of
+  a viable mode is at 48°.
 
 ## The rules that it keeps
 
@@ -52,12 +71,14 @@ proved not to. These are only tested:
   of the 8,192 modes fails, and each device's figures are read back from the handbook.
 - That every viable mode can be started from nothing, which is tried for all of them.
 - The trade-offs and the best heaters, which are compared with every mode.
-- The data rates and totals, and the score.
+- The data rates and totals.
+- The score. In each year, the best flight among all the modes has to score 100%.
 - What the page shows, the rest of the mode sheet, saving and undo.
 
 A saved flight is checked against the rules each time that it's loaded, and isn't read if it breaks
-one. The first version of the page could fly a mode for a year too long, so a flight that it saved
-is taken back to its last viable year, or to the start if it has none.
+one. The page then says so, and starts a new one. The first version of the page could fly a mode for
+a year too long, so a flight that it saved is taken back, with no notice, to its last viable year,
+or to the start if it has none.
 
 Printing is left to the browser, and isn't tested.
 
@@ -66,12 +87,12 @@ Printing is left to the browser, and isn't tested.
 - A year has one figure for power and one for waste heat. The present year counts, so a mode that
   fails next year "lasts 1 year", and the data sent so far includes this year's.
 - Every milliwatt drawn becomes heat in its bay. Heat crosses walls and leaks to space in proportion
-  to the difference in temperature. Nothing overheats.
-- The steps of an order are taken to be too quick for a bay to cool, so only their power is checked.
-  Heaters and instruments may be paused to make room for a surge.
-- A running device has a cold limit too. One that's off doesn't.
-- There's no recorder, so data that doesn't fit in the link is lost. A mode with the radio off can
-  be viable.
+  to the difference in temperature.
+- Heaters and instruments may be paused to make room for a surge.
+- A running device has a cold limit too.
+- There's no recorder, so data that doesn't fit in the link is lost.
+- The slider goes back to the present when the year changes, a mode is sent, or another tab changes
+  the flight.
 - Temperatures are shown rounded down, so a line that's too cold never reads as 5.0°.
 
 ## The code
