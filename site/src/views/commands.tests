@@ -21,6 +21,16 @@ test "the probe flies as far as its mode is viable, and further once it's switch
   expect tab.texts(css(".standing dd")) == ["2078", "154 AU", "234.8 Gbit"]
 }
 
+test "data that has reached home stays there when a leaner mode is sent" {
+  tab = open_tab("/")
+  tab.click("Fly to 2073")
+  before = tab.texts(css(".total"))
+  tab.click("Trade-offs")
+  tab.click("14 years at 850 bit/s")
+  tab.click("Send to probe")
+  expect tab.texts(css(".total")) == before and before == ["83.3 Gbit"]
+}
+
 test "a mode that freezes a line can't be sent" {
   tab = open_tab("/")
   tab.click("Camera")
