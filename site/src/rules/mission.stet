@@ -17,6 +17,8 @@ pub type Mission { pub readonly past: List<Mode>, pub readonly present: Mode }
   claim first_year + @past.size <= final_year
   claim every age, mode in @past { is_viable(mode, first_year + age) }
   claim is_viable(@present, first_year + @past.size)
+  // Data that has reached home can't go back.
+  claim every method { @bits_sent() >= old @bits_sent() }
 
 pub Mission is Json {
   version = 2
@@ -84,6 +86,8 @@ pub fn Mission.switch_to(edit self, mode: Mode) -> Order {
     result.end().is_within(mode) and mode.is_within(result.end())
   }
 
+  claim @bits_sent() == old @bits_sent()
+
   // A viable mode is only refused if there's no order of switching that reaches it.
   claim succeeds == (is_viable(mode, @year()) and (old self).order_to(mode) succeeds)
 
@@ -110,6 +114,9 @@ pub fn Mission.fly_to(edit self, year: Year) {
 
   // It stops at the year that's asked for or the mode's last good one, and never goes back.
   claim @year() == max(old @year(), min(year, old @last_good_year()))
+
+  // Each year that it flies out of adds that year's data.
+  claim @bits_sent() == old @bits_sent() + bits_between(@present, old @year(), @year())
 
   while @year() < year and is_viable(@present, @year() + 1) { @past.push(@present) }
 }
