@@ -11,7 +11,7 @@ This page shows how many years each arrangement can last, and what gives out fir
 - **Switching order** lists the commands from the present mode, and **Mode sheet** gives the whole
   mode to print or download.
 - **Send** the draft to the probe, **fly on** until it's about to fail, and find a leaner one. The
-  **Log** scores your flight against a perfect one to the same year.
+  **Log** scores your finished years against a perfect flight to the same year.
 
 The flight is saved in the browser, and there's no server. Each change can be undone, until the page
 is reloaded or another tab changes the flight.
@@ -31,10 +31,6 @@ It's written in Stet, whose pages are experimental. It has only been tried in Ch
   state that would settle with the starboard line at 0.7°. Going from the longest-lived mode to the
   busiest starts the camera at −4.3°, though its limit is 8°. A draft that would freeze a line is
   still shown its order, though it can't be sent.
-- **Should a mode keep the data of its last good year?** The present year counts in whichever mode
-  was sent last, and the probe has to leave a mode in its last good year to fly on. So the first
-  mode's sheet promises 125.0 Gbit, but a flight that goes on logs 83.3 for it, and "Sent so far"
-  falls when a leaner mode is sent. Counting only finished years would stop the fall.
 - **Should a mode with the radio off be viable?** It is, and no other can reach 2092.
 - **Should anything mind being hot, or being cold while it's off?** Nothing does. The hottest bay of
   a viable mode is at 48°.
@@ -60,6 +56,9 @@ These are proved, for every mode and year:
 - Flying keeps the present mode and the years already flown. It stops at the year asked for or at
   the mode's last good year, whichever is first, and never goes back. The log's legs cover each
   year once, in the mode that was flown.
+- **Sending a mode never changes "Sent so far", and flying never lowers it.** It's the total of the
+  years before the present one, each in the mode that flew it, and flying adds just those that it
+  finishes.
 - Switching something off never warms a bay, and nor does age.
 
 The proofs stop at the probe's figures, and at the edge of the screen. They take as given the tables
@@ -71,8 +70,10 @@ proved not to. These are only tested:
   of the 8,192 modes fails, and each device's figures are read back from the handbook.
 - That every viable mode can be started from nothing, which is tried for all of them.
 - The trade-offs and the best heaters, which are compared with every mode.
-- The data rates and totals.
-- The score. In each year, the best flight among all the modes has to score 100%.
+- The data rates, and that the log's legs add up to the total.
+- **That flying a mode to its last good year adds just the data that its sheet promised.** The sheet
+  of every offer is tried in every year.
+- The score. From 2072 on, the best flight among all the modes has to score 100%.
 - What the page shows, the rest of the mode sheet, saving and undo.
 
 A saved flight is checked against the rules each time that it's loaded, and isn't read if it breaks
@@ -84,8 +85,12 @@ Printing is left to the browser, and isn't tested.
 
 ## What the brief left open
 
-- A year has one figure for power and one for waste heat. The present year counts, so a mode that
-  fails next year "lasts 1 year", and the data sent so far includes this year's.
+- A year has one figure for power and one for waste heat. The present year counts toward a
+  lifetime, so a mode that fails next year "lasts 1 year".
+- Data counts only for finished years. A mode has to be left in its last good year, so its sheet
+  promises nothing for that one. The score's perfect flight is the one that sends the most in the
+  finished years and still reaches the present, and until a year is finished there's no score.
+- Each figure in Gbit is rounded by itself, so those shown may not add up to the last digit.
 - Every milliwatt drawn becomes heat in its bay. Heat crosses walls and leaks to space in proportion
   to the difference in temperature.
 - Heaters and instruments may be paused to make room for a surge.

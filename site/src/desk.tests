@@ -115,6 +115,18 @@ test "a saved flight whose fuel would have frozen isn't read" {
   expect standing(tab) == fresh
 }
 
+test "a flight that was saved earlier is counted by its finished years" {
+  tab = open_tab("/")
+  (busy, lean) = (inherited.running(), inherited.with_off(:camera).running())
+  tab.store(:local, "petrel", saved_flight([busy, lean], lean, version: each(1, 2)))
+  tab.reload()
+  tab.click("Log")
+
+  // That's a year at 1,320 bits a second, and one at 800.
+  expect tab.texts(css(".total, .log tbody td:not(:nth-child(2))"))
+    == ["66.9 Gbit", "2071", "41.7 Gbit", "Since 2072", "25.2 Gbit"]
+}
+
 // The starboard line is at 4.9996° in 2073.
 const marginal = Mode.of([
   :high_rate, :spectrometer, :plasma_probe, :magnetometer, :optics_heater, :tank_heater,

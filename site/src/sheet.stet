@@ -34,14 +34,9 @@ pub fn Sheet.new(mission: Mission, mode: Mode) -> Sheet {
 
   // The figures are given for now, and for the year that the mode gives out if that's later.
   years: List<Year> = if failure > year { [year, failure] } else { [year] }
-  total = gigabits(bits_between(mode, year, failure))
   Sheet {
     title: "Petrel mode sheet, {year}",
-    verdict: if failure > year {
-      "Viable through {failure - 1}. {lifetime(failure - year)}, and sends home {total}."
-    } else {
-      "Not viable."
-    },
+    verdict: if failure > year { promise(mode, year, failure - 1) } else { "Not viable." },
     faults: faults(mode, failure).map(fault => "{failure}: {describe_fault(fault, mode, failure)}"),
     sections: [
       switches(mission.present, mode),
@@ -50,6 +45,13 @@ pub fn Sheet.new(mission: Mission, mode: Mode) -> Sheet {
       commands(mission, mode),
     ],
   }
+}
+
+// The probe can't fly out of a mode's last good year in that mode, so that year's data is left out.
+fn promise(mode: Mode, year: Year, last_good_year: Year) -> Text {
+  total = gigabits(bits_between(mode, year, last_good_year))
+  lasts = lifetime(last_good_year + 1 - year)
+  "Viable through {last_good_year}. {lasts}, and sends home {total} before it has to be left in {last_good_year}."
 }
 
 fn switches(present: Mode, mode: Mode) -> Section {

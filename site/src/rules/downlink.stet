@@ -1,6 +1,6 @@
 // Weighs the data that a mode gathers against what it can send home. Rates are in bits a second.
 import ./craft { Device }
-import ./generator { Year, first_year }
+import ./generator { Year, final_year, first_year }
 import ./mode { Mode }
 
 const first_distance = 140
@@ -27,11 +27,26 @@ pub fn sent(mode: Mode, year: Year) -> Int { min(gathered(mode), capacity(mode, 
 
 pub fn lost(mode: Mode, year: Year) -> Int { gathered(mode) - sent(mode, year) }
 
-pub fn bits_in_year(mode: Mode, year: Year) -> Int { sent(mode, year) * seconds_a_year }
+pub fn bits_in_year(mode: Mode, year: Year) -> Int {
+  claim never panics
+  claim 0 <= result <= Device.high_rate.rate * seconds_a_year
+
+  sent(mode, year) * seconds_a_year
+}
 
 // Adds up the bits sent home from `start` until just before `end`.
 pub fn bits_between(mode: Mode, start: Year, end: Year) -> Int {
+  claim never panics
+  claim result >= 0
+  claim result == range_list(start, end).sum(year => bits_in_year(mode, year))
+
   var bits = 0
   for year in start..end { bits += bits_in_year(mode, year) }
   bits
+}
+
+pub proof fn one_year_longer(mode: Mode, start: Year, end: Year) {
+  require start <= end < final_year
+  claim bits_between(mode, start, end + 1)
+    == bits_between(mode, start, end) + bits_in_year(mode, end)
 }

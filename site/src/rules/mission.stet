@@ -1,6 +1,6 @@
 // The flight so far: the mode that the probe has been in each year, up to the present.
 import json { Json }
-import ./downlink { bits_between }
+import ./downlink { bits_between, bits_in_year, one_year_longer }
 import ./forecast { first_failure, is_viable }
 import ./generator { Year, available_power, final_year, first_year }
 import ./mode { Mode }
@@ -118,13 +118,17 @@ pub fn Mission.fly_to(edit self, year: Year) {
   // Each year that it flies out of adds that year's data.
   claim @bits_sent() == old @bits_sent() + bits_between(@present, old @year(), @year())
 
-  while @year() < year and is_viable(@present, @year() + 1) { @past.push(@present) }
+  while @year() < year and is_viable(@present, @year() + 1) {
+    invariant @bits_sent() == old @bits_sent() + bits_between(@present, old @year(), @year())
+
+    proof one_more_year(@past, @present)
+    proof one_year_longer(@present, old @year(), @year())
+    @past.push(@present)
+  }
 }
 
 // A run of years in one mode. Both its first year and its last are in it.
 pub data Leg { key first: Year, last: Year, mode: Mode }
-
-pub fn Leg.bits(self) -> Int { bits_between(@mode, @first, @last + 1) }
 
 spec fn Mission.has_flown(self, leg: Leg) -> Bool {
   leg.first <= leg.last and every year in leg.first..=leg.last {
@@ -132,7 +136,7 @@ spec fn Mission.has_flown(self, leg: Leg) -> Bool {
   }
 }
 
-// The present year counts, in the mode that the probe is in now.
+// The last leg reaches the present year, in the mode that the probe is in now.
 pub fn Mission.legs(self) -> List<Leg> {
   // The legs run from the first year to the present with no gap, each in the mode that was flown.
   claim result.size > 0
@@ -159,4 +163,27 @@ pub fn Mission.legs(self) -> List<Leg> {
   legs
 }
 
-pub fn Mission.bits_sent(self) -> Int { @legs().sum(leg => leg.bits()) }
+spec fn bits_flown(past: [Mode]) -> Int {
+  require first_year + past.size <= final_year
+
+  range_list(0, past.size).sum(age => bits_in_year(past[age], first_year + age))
+}
+
+proof fn one_more_year(past: [Mode], mode: Mode) {
+  require first_year + past.size < final_year
+  claim bits_flown(past + [mode]) == bits_flown(past) + bits_in_year(mode, first_year + past.size)
+}
+
+// A year's data only counts once the probe has flown out of it.
+pub fn Mission.bits_sent(self) -> Int {
+  claim never panics
+  claim result == bits_flown(@past)
+
+  var bits = 0
+  for age, mode in @past { bits += bits_in_year(mode, first_year + age) }
+  bits
+}
+
+pub fn Mission.bits_sent_in(self, leg: Leg) -> Int {
+  bits_between(leg.mode, leg.first, min(leg.last + 1, @year()))
+}

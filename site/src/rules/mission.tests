@@ -1,3 +1,5 @@
+import ./tradeoffs { best_offers }
+
 const lean = Mode.of([
   :mid_rate, :camera, :plasma_probe, :ray_telescope, :dust_counter, :port_heater, :starboard_heater,
 ])
@@ -19,7 +21,7 @@ test "a mode that would freeze a line is refused, though there's power for it" {
   expect mission.present == inherited
 }
 
-test "the log has a leg for each run of years, and counts the present one" {
+test "the log has a leg for each run of years, and counts only those that are finished" {
   var mission = Mission()
   mission.fly_to(2073)
   _ = mission.switch_to(lean)
@@ -28,5 +30,27 @@ test "the log has a leg for each run of years, and counts the present one" {
     Leg { first: 2071, last: 2072, mode: inherited },
     Leg { first: 2073, last: 2074, mode: lean },
   ]
-  expect mission.bits_sent() == (1_320 + 1_320 + 850 + 827) * 31_557_600
+  expect mission.legs().map(leg => mission.bits_sent_in(leg))
+    == [(1_320 + 1_320) * 31_557_600, 850 * 31_557_600]
+  expect mission.bits_sent() == (1_320 + 1_320 + 850) * 31_557_600
+}
+
+type Move = send(offer: u8) | fly(years: u8)
+
+test "the total and the legs agree with a tally that's kept year by year" (moves: List<Move>) {
+  var mission = Mission(), tally = 0
+  for move in moves {
+    year = mission.year()
+    match move {
+      :send(offer) => {
+        best = best_offers(year)
+        _ = mission.switch_to(best[Int(offer) % best.size].mode)
+      }
+      :fly(years) => mission.fly_to(year + Int(years) % 4)
+    }
+
+    for finished in year..mission.year() { tally += bits_in_year(mission.present, finished) }
+    expect mission.bits_sent() == tally
+    expect mission.legs().sum(leg => mission.bits_sent_in(leg)) == tally
+  }
 }

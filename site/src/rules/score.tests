@@ -17,20 +17,20 @@ test "in every year, the best flight there is scores 100, and one that sends les
   set_time_limit(120s)
   modes = endings()
   var mission = Mission()
-  for year in first_year..=last_possible_year {
-    viable = modes.filter(it => it.1 > year).sorted_by(it => -sent(it.0, year))
-    _ = mission.switch_to(viable[0].0)
+  expect Score.of(mission) is none
+  for year in first_year..last_possible_year {
+    lasting = modes.filter(it => it.1 > year + 1).sorted_by(it => -sent(it.0, year))
+    worse = lasting.first_where(it => sent(it.0, year) < sent(lasting[0].0, year))
+    var other = copy mission
+    _ = mission.switch_to(lasting[0].0)
+    mission.fly_to(year + 1)
     best = mission.bits_sent()
     expect Score.of(mission) == Score { bits: best, perfect_bits: best, share: 100 }
 
-    if viable.first_where(it => sent(it.0, year) < sent(viable[0].0, year)) is some((next, _)) {
-      _ = mission.switch_to(next)
-      expect Score.of(mission).perfect_bits == best and Score.of(mission).share < 100
-    }
-
-    if viable.first_where(it => it.1 > year + 1) is some((lasting, _)) {
-      _ = mission.switch_to(lasting)
-      mission.fly_to(year + 1)
+    if worse is some((next, _)) {
+      _ = other.switch_to(next)
+      other.fly_to(year + 1)
+      expect Score.of(other) is some(score) and score.perfect_bits == best and score.share < 100
     }
   }
 

@@ -61,14 +61,13 @@ pub fn best_offers(year: Year) -> List<Offer> {
   best.reversed()
 }
 
-// The most that a flight can send through its last year. Each year's mode has to last into the
-// next, except that one's.
-pub fn most_bits_possible(last: Year) -> Int {
+// The most that a flight can send before the present year, and still reach it. Each year's mode has
+// to last into the next.
+pub fn most_bits_possible(present: Year) -> Int {
   var bits = 0
-  for year in first_year..=last {
-    needed = min(year + 1, last)
-    bits += catalog.filter(it => it.fails_in > needed).map(it => bits_in_year(it.mode, year)).max()
-      else 0
+  for year in first_year..present {
+    lasting = catalog.filter(it => it.fails_in > year + 1)
+    bits += lasting.map(it => bits_in_year(it.mode, year)).max() else 0
   }
 
   bits

@@ -4,10 +4,10 @@ with test_tabs
 
 test "the probe flies as far as its mode is viable, and further once it's switched" {
   tab = open_tab("/")
-  expect tab.texts(css(".standing dd")) == ["2071", "140 AU", "41.7 Gbit"]
+  expect tab.texts(css(".standing dd")) == ["2071", "140 AU", "0.0 Gbit"]
   tab.click("Fly a year")
   tab.click("Fly to 2073")
-  expect tab.texts(css(".standing dd")) == ["2073", "144 AU", "125.0 Gbit"]
+  expect tab.texts(css(".standing dd")) == ["2073", "144 AU", "83.3 Gbit"]
   expect tab.texts(css(".verdict h2")) == ["Lasts 1 year"]
   expect tab.is_disabled("Fly a year") and tab.is_disabled("Fly on")
   expect tab.has_text(css(".commands"), "last good year")
@@ -17,8 +17,8 @@ test "the probe flies as far as its mode is viable, and further once it's switch
   wait(1s)
   tab.click("Fly to 2078")
 
-  // That's two years at 1,320 bits a second, and six at 800.
-  expect tab.texts(css(".standing dd")) == ["2078", "154 AU", "234.8 Gbit"]
+  // That's two years at 1,320 bits a second, and five at 800.
+  expect tab.texts(css(".standing dd")) == ["2078", "154 AU", "209.5 Gbit"]
 }
 
 test "data that has reached home stays there when a leaner mode is sent" {

@@ -3,7 +3,7 @@ import fields
 import extra/data_table
 import ../desk
 import ../rules/generator { first_year }
-import ../rules/mission { Leg }
+import ../rules/mission { Leg, Mission }
 import ../rules/score { Score }
 import ../wording { gigabits, years }
 import ./device_icons { DeviceIcons }
@@ -18,7 +18,8 @@ pub view FlightLog() {
     data_table.column("mode", "Running", has_data: false),
     data_table.column("bits", "Sent home"),
   ]
-  live entries = data_table.table(@legs.map(entry_for), entry => entry.span, @columns)
+  live entries =
+    data_table.table(@legs.map(leg => entry_for(desk.mission, leg)), entry => entry.span, @columns)
 
   <Scorecard/>
   <data_table.Table table={@entries} label="Flight log" cards={false} class="log">
@@ -34,9 +35,16 @@ pub view FlightLog() {
   </data_table.Table>
 }
 
-fn entry_for(leg: Leg) -> Entry {
-  span = if leg.first == leg.last { "{leg.first}" } else { "{leg.first}–{leg.last}" }
-  Entry { first: leg.first, span, bits: leg.bits() }
+fn entry_for(mission: Mission, leg: Leg) -> Entry {
+  span = if leg.last == mission.year() {
+    "Since {leg.first}"
+  } else if leg.first == leg.last {
+    "{leg.first}"
+  } else {
+    "{leg.first}–{leg.last}"
+  }
+
+  Entry { first: leg.first, span, bits: mission.bits_sent_in(leg) }
 }
 
 view Scorecard() {
@@ -46,12 +54,16 @@ view Scorecard() {
     if desk.is_last_year {
       <h3>"You kept the Petrel going for {years(desk.year - first_year + 1)}."</h3>
     }
-    <p>
-      <b>{gigabits(@score.bits)}</b>
-      " sent through {desk.year}. That's "
-      <b>"{@score.share}%"</b>
-      " of the {gigabits(@score.perfect_bits)} that a perfect flight to {desk.year} would send."
-    </p>
-    <progress aria-label="Share of a perfect flight" max="100" value={@score.share}></progress>
+    if @score is some(score) {
+      <p>
+        <b>{gigabits(score.bits)}</b>
+        " sent through {desk.year - 1}. That's "
+        <b>"{score.share}%"</b>
+        " of the {gigabits(score.perfect_bits)} that a perfect flight to {desk.year} would send."
+      </p>
+      <progress aria-label="Share of a perfect flight" max="100" value={score.share}></progress>
+    } else {
+      <p>"Nothing has been flown yet."</p>
+    }
   </div>
 }

@@ -11,7 +11,7 @@ test "the sheet gives the draft's switches, figures and order" {
   tab.click("Camera")
   tab.click("Mode sheet")
   expect tab.texts(css(".finding p")) == [
-    "Viable through 2078. Lasts 8 years, and sends home 202.0 Gbit.",
+    "Viable through 2078. Lasts 8 years, and sends home 176.7 Gbit before it has to be left in 2078.",
     "2079: The starboard line is at 4.8°, below its limit of 5.0°.",
   ]
   expect rows(tab, 1).size == 16
@@ -51,7 +51,7 @@ test "the sheet downloads as text" {
   expect lines[..4] == [
     "PETREL MODE SHEET, 2071",
     "",
-    "Viable through 2073. Lasts 3 years, and sends home 125.0 Gbit.",
+    "Viable through 2073. Lasts 3 years, and sends home 83.3 Gbit before it has to be left in 2073.",
     "2074: The generator is 1,169 mW short.",
   ]
   expect lines.has("Spare 4,900 mW −1,169 mW")
@@ -62,9 +62,18 @@ test "a later sheet counts only the years that are left" {
   tab = open_tab("/")
   tab.click("Fly to 2073")
   tab.click("Mode sheet")
-  expect tab.texts(css(".sheet h2, .finding b"))
-    == ["Petrel mode sheet, 2073", "Viable through 2073. Lasts 1 year, and sends home 41.7 Gbit."]
+  expect tab.texts(css(".sheet h2, .finding b")) == [
+    "Petrel mode sheet, 2073",
+    "Viable through 2073. Lasts 1 year, and sends home 0.0 Gbit before it has to be left in 2073.",
+  ]
   expect rows(tab, 3)[0] == "Generator 128,336 mW 126,331 mW"
+  tab.click("Close")
+  tab.click("Trade-offs")
+  tab.click("14 years at 850 bit/s")
+  tab.click("Mode sheet")
+  expect tab.texts(css(".finding b")) == [
+    "Viable through 2086. Lasts 14 years, and sends home 299.3 Gbit before it has to be left in 2086.",
+  ]
 }
 
 test "the sheet's order counts each surge, and the file has every row that the screen does" {
