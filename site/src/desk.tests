@@ -69,6 +69,14 @@ test "starting over can be undone" {
   expect standing(tab)[0] == "2073"
 }
 
+test "one click on Start over doesn't lose the flight" {
+  tab = open_tab("/")
+  tab.click("Fly to 2073")
+  tab.click("Start over")
+  tab.reload()
+  expect standing(tab)[0] == "2073"
+}
+
 test "two tabs share one flight, and neither can undo the other's work" {
   first = open_tab("/")
   second = open_tab("/")
