@@ -1,3 +1,4 @@
+import widgets/dialog
 import widgets/shortcuts
 import widgets/toasts
 import widgets/tooltips
@@ -8,6 +9,9 @@ import ./views/cutaway { Cutaway }
 import ./views/glance { Glance }
 import ./views/look_ahead { LookAhead }
 import ./views/masthead { Masthead }
+
+// Undo doesn't outlast a reload, so a flight is only thrown away by someone who has said yes.
+claim before desk.start_over() { dialog.confirm returned true }
 
 type Shortcut = undo | redo
 

@@ -59,6 +59,26 @@ test "whatever is done to the page, the receiver stays on" {
   }
 }
 
+// The reload leaves Undo with no years to take back.
+test "no control takes years from the flight without asking, even if it's pressed twice" {
+  set_time_limit(2m)
+  tab = open_tab("/")
+  tab.click("Fly to 2073")
+  tab.reload()
+  presses = each(1, 2)
+  var reached = Set<Text>()
+  for _ in 0..tab.count(css("button")) {
+    tab.press("tab")
+    if tab.count(css("button:focus")) == 0 { continue }
+    reached.add(tab.name_of(css("button:focus")))
+    for _ in 0..presses { tab.press("enter") }
+    tab.press("escape")
+    expect tab.texts(css(".standing dd"))[0] == "2073"
+  }
+
+  expect reached.has("Start over") and reached.has("Outlook")
+}
+
 test "whichever switches are pressed, a mode with a frosted line isn't called viable" {
   tab = open_tab("/")
   var presses = random.new(1), frosted = 0
