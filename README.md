@@ -14,7 +14,8 @@ This page shows how many years each arrangement can last, and what gives out fir
   **Log** scores your finished years against a perfect flight to the same year.
 
 The flight is saved in the browser, and there's no server. Each change can be undone, until the page
-is reloaded or another tab changes the flight.
+is reloaded or another tab changes the flight. **Start over** asks first, and names the year that
+the flight has reached. If another tab changes the year while it asks, the question is withdrawn.
 
     stet run --watch    # serves it at http://127.0.0.1:8080
     stet prove
@@ -24,8 +25,6 @@ It's written in Stet, whose pages are experimental. It has only been tried in Ch
 
 ## Questions for the owner
 
-- **Should Start over ask first?** It doesn't, so if the page is reloaded before Undo is pressed,
-  the flight is gone.
 - **Should an order of switching mind the cold?** Its steps are taken to be too quick for a bay to
   cool or warm, so only their power is checked. Changing the first mode's radio passes through a
   state that would settle with the starboard line at 0.7°. Going from the longest-lived mode to the
@@ -60,6 +59,7 @@ These are proved, for every mode and year:
   years before the present one, each in the mode that flew it, and flying adds just those that it
   finishes.
 - Switching something off never warms a bay, and nor does age.
+- Start over does nothing until its question is answered with a yes.
 
 The proofs stop at the probe's figures, and at the edge of the screen. They take as given the tables
 in craft.stet, the generator's curves, and the sums that define a mode's load and the heat that a
@@ -74,7 +74,8 @@ proved not to. These are only tested:
 - **That flying a mode to its last good year adds just the data that its sheet promised.** The sheet
   of every offer is tried in every year.
 - The score. From 2072 on, the best flight among all the modes has to score 100%.
-- What the page shows, the rest of the mode sheet, saving and undo.
+- What the page shows, the rest of the mode sheet, saving and undo. That includes the year that
+  Start over names, and that no button but Undo and Redo takes years from a flight without asking.
 
 A saved flight is checked against the rules each time that it's loaded, and isn't read if it breaks
 one. The page then says so, and starts a new one. The first version of the page could fly a mode for

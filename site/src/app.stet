@@ -50,6 +50,7 @@ view Page() {
       </div>
       <SidePanel/>
     </main>
+    <dialog.ConfirmDialog/>
     <toasts.ToastList/>
     <tooltips.Tooltips/>
   </div>

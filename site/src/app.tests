@@ -76,7 +76,9 @@ test "no control takes years from the flight without asking, even if it's presse
     expect tab.texts(css(".standing dd"))[0] == "2073"
   }
 
-  expect reached.has("Start over") and reached.has("Outlook")
+  // It went from the masthead to the last button, which is the open topic's tab.
+  expect reached.has("Start over")
+    and reached.has(tab.name_of(css("[role=tab][aria-selected=true]")))
 }
 
 test "whichever switches are pressed, a mode with a frosted line isn't called viable" {

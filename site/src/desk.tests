@@ -59,14 +59,51 @@ test "undo in the middle of switching stops the replay" {
   expect tab.count(css("li.done")) == 0 and not tab.is_disabled("Send to probe")
 }
 
-test "starting over can be undone" {
+const confirm = css("dialog button", text: "Start over")
+
+test "starting over asks first, and can be undone" {
   tab = open_tab("/")
   expect tab.is_disabled("Start over")
   tab.click("Fly to 2073")
   tab.click("Start over")
-  expect standing(tab) == fresh
+  expect tab.has_text(css("dialog"), "Your flight has reached 2073.")
+  tab.press("escape")
+  tab.reload()
+  expect standing(tab)[0] == "2073"
+  tab.click("Start over")
+  tab.click(confirm)
+  expect standing(tab) == fresh and tab.count(css("dialog")) == 0
   tab.click("Undo")
   expect standing(tab)[0] == "2073"
+}
+
+test "declining to start over changes nothing" {
+  tab = open_tab("/")
+  tab.click("Fly to 2073")
+  tab.click("Camera")
+  tab.type("Look ahead", "2080")
+  (shown, saved) = (tab.screen(), tab.stored(:local, "petrel"))
+  tab.click("Start over")
+  if each(true, false) { tab.click("Cancel") } else { tab.press("escape") }
+  expect tab.screen() == shown and tab.stored(:local, "petrel") == saved
+
+  // Undo still takes back the last press, and no more.
+  tab.click("Undo")
+  expect standing(tab) == ["2073", "The present mode · viable through 2073"]
+}
+
+test "the question is withdrawn if the flight leaves the year that it names" {
+  (tab, other) = (open_tab("/"), open_tab("/"))
+  tab.click("Fly a year")
+  tab.click("Start over")
+
+  // A shortcut can't change the flight from behind the question, but another tab can.
+  tab.press("ctrl+z")
+  expect tab.has_text(css("dialog"), "reached 2072.") and standing(tab)[0] == "2072"
+  other.click("Fly a year")
+  expect tab.count(css("dialog")) == 0 and standing(tab)[0] == "2073"
+  tab.click("Start over")
+  expect tab.has_text(css("dialog"), "reached 2073.")
 }
 
 test "one click on Start over doesn't lose the flight" {

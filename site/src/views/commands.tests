@@ -73,11 +73,14 @@ test "however the year changes, the cutaway shows the new one" {
   tab.click("Fly a year")
   tab.click("Undo")
   tab.type("Look ahead", each("2072", "2090"))
-  if each(true, false) {
-    tab.click(each("Undo", "Redo", "Fly a year", "Start over"))
+  (actor, control) = if each(true, false) {
+    (tab, each("Undo", "Redo", "Fly a year", "Start over"))
   } else {
-    other.click(each("Fly a year", "Start over"))
+    (other, each("Fly a year", "Start over"))
   }
+
+  actor.click(control)
+  if control == "Start over" { actor.click(css("dialog button", text: "Start over")) }
 
   [year] = tab.texts(css(".standing div:first-child dd")) else panic("expected one year")
   expect year != "2072" and tab.texts(css("output, .stamp")) == [year]

@@ -1,5 +1,6 @@
 // The page's title, and where the mission stands.
 import icons { Icon }
+import widgets/dialog
 import widgets/toasts
 import ../desk
 import ../rules/downlink { distance }
@@ -31,7 +32,7 @@ pub view Masthead() {
       <Tool label="Redo" disabled={not desk.can_redo} on.click={desk.redo_change()}>
         <Icon name={icons.redo_2}/>
       </Tool>
-      <Tool label="Start over" disabled={desk.is_fresh} on.click={start_over()}>
+      <Tool label="Start over" disabled={desk.is_fresh} on.click={ask_to_start_over()}>
         <Icon name={icons.rotate_ccw}/>
       </Tool>
       <Tool label="Handbook" on.click={@shows_handbook = true}><Icon name={icons.book_open}/></Tool>
@@ -46,7 +47,24 @@ view Tool(label: Str, children: view(), ...button) {
   <button class="ghost icon" aria-label={label} data-tip={label} ...>children()</button>
 }
 
-fn start_over() {
+action ask_to_start_over() {
+  skip if running
+
+  is_confirmed = await dialog.confirm(
+    "Start over?",
+    detail: "Your flight has reached {desk.year}. Undo can bring it back, but not after a reload.",
+    accept: "Start over",
+    is_destructive: true,
+  )
+  if not is_confirmed { return }
+
   desk.start_over()
   toasts.show("It's {desk.year} again. Undo brings your flight back.")
+}
+
+// The question names a year, which another tab may change while it's being asked.
+task withdraw_question {
+  restart on desk.year
+
+  ask_to_start_over.stop()
 }
