@@ -1,6 +1,19 @@
-import test_tabs { css, open_tab, wait }
+import test_tabs { BrowserTab, css, open_tab, wait }
 
 with test_tabs
+
+// Returns the commands, or what's said in their place: in the tab, on the sheet and in its file.
+fn listings(tab: BrowserTab) -> List<List<Text>> {
+  in_tab = tab.texts(css(".topic :is(.command, .demand, .empty)"))
+  tab.click("Mode sheet")
+  on_sheet = tab.texts(css(".sections > section:last-child :is(tbody tr:has(td + td), p.muted)"))
+  tab.click("Download")
+  tab.click("Close")
+  file = tab.downloads().last() else panic("expected a download")
+  lines = file.text().lines().map(line => line.words().list().join(" "))
+  heading = lines.find("ORDER OF SWITCHING") else panic("expected the order's heading")
+  [in_tab, on_sheet, lines[heading + 1..].filter(line => line != "Step Demand Spare")]
+}
 
 test "the order frees power before it spends any" {
   tab = open_tab("/")
@@ -38,6 +51,21 @@ test "there's no order to a mode that takes too much power" {
   tab.click("Switching order")
   expect tab.has_text(css(".empty"), "takes more power than there is")
   expect tab.is_disabled("Send to probe")
+}
+
+test "a draft that would freeze a line has no commands in the tab, on the sheet or in the file" {
+  tab = open_tab("/")
+  tab.click("Switching order")
+  tab.click("Dust counter")
+  tab.click("Keel heater")
+  expect tab.texts(css(".faults span"))
+    == ["The starboard line is at 3.9°, below its limit of 5.0°."]
+  none_listed: List<Text> = ["There's no order of switching, because this mode isn't viable."]
+  expect listings(tab) == [none_listed, none_listed, none_listed]
+
+  tab.click("Keel heater")
+  row: List<Text> = ["1. Switch off the dust counter 123,320 mW 9,080 mW"]
+  expect listings(tab) == [["Switch off the dust counter", "123,320 mW"], row, row]
 }
 
 test "sending plays each step on the cutaway" {
