@@ -29,6 +29,9 @@ pub fn Sheet.new(mission: Mission, mode: Mode) -> Sheet {
     result.verdict == "Not viable."
   }
 
+  // Its last section lists no command for a mode that isn't.
+  claim is_viable(mode, mission.year()) or result.sections[result.sections.size - 1].rows.is_empty()
+
   year = mission.year()
   failure = first_failure(mode, year)
 

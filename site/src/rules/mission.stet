@@ -67,6 +67,9 @@ pub fn Mission.order_to(self, mode: Mode) -> Order {
     result.end().is_within(mode) and mode.is_within(result.end())
   }
 
+  // No command is ever given for a mode that isn't viable.
+  claim if succeeds { is_viable(mode, @year()) }
+
   // It only gives up if no order at all would get there on this year's power.
   claim if fails {
     every other: Order { not other.leads(@present, mode, available_power(@year())) }

@@ -1,4 +1,6 @@
+import random
 import test_tabs { BrowserTab, css, open_tab, wait }
+import ../rules/craft { Device }
 
 with test_tabs
 
@@ -66,6 +68,34 @@ test "a draft that would freeze a line has no commands in the tab, on the sheet 
   tab.click("Keel heater")
   row: List<Text> = ["1. Switch off the dust counter 123,320 mW 9,080 mW"]
   expect listings(tab) == [["Switch off the dust counter", "123,320 mW"], row, row]
+}
+
+test "whatever is drafted, sent or undone, commands are listed just for a viable draft" {
+  set_time_limit(2m)
+  tab = open_tab("/")
+  tab.click("Fly a year")
+  tab.click("Switching order")
+  var presses = random.new(1), refused = 0, listed = 0
+  for _ in 0..40 {
+    control = match presses.below(8) {
+      0 => "Send to probe"
+      1 => "Undo"
+      2 => "Discard"
+      else => Device.all[2 + presses.below(14)].label
+    }
+
+    if tab.is_disabled(control) { continue }
+    tab.click(control)
+    if tab.texts(css(".verdict h2")) == ["Not viable"] {
+      refused += 1
+      expect listings(tab).all(said => said.size == 1 and said[0].contains("no order of switching"))
+    } else if tab.has_text(css(".verdict .eyebrow"), "Your draft") {
+      listed += 1
+      expect tab.count(css(".command")) > 0
+    }
+  }
+
+  expect refused > 5 and listed > 5
 }
 
 test "sending plays each step on the cutaway" {
