@@ -9,7 +9,7 @@ This page shows how many years each arrangement can last, and what gives out fir
 - **Outlook** charts power, warmth and data. **Trade-offs** has the best modes for each lifetime, with
   the rate that each sends this year.
 - **Switching order** lists the commands from the present mode, and **Mode sheet** gives the whole
-  mode to print or download.
+  mode to print or download. For a draft that isn't viable, both say why there's no order.
 - **Send** the draft to the probe, **fly on** until it's about to fail, and find a leaner one. The
   **Log** scores your finished years against a perfect flight to the same year.
 
@@ -28,8 +28,7 @@ It's written in Stet, whose pages are experimental. It has only been tried in Ch
 - **Should an order of switching mind the cold?** Its steps are taken to be too quick for a bay to
   cool or warm, so only their power is checked. Changing the first mode's radio passes through a
   state that would settle with the starboard line at 0.7°. Going from the longest-lived mode to the
-  busiest starts the camera at −4.3°, though its limit is 8°. A draft that would freeze a line is
-  still shown its order, though it can't be sent.
+  busiest starts the camera at −4.3°, though its limit is 8°.
 - **Should a mode with the radio off be viable?** It is, and no other can reach 2092.
 - **Should anything mind being hot, or being cold while it's off?** Nothing does. The hottest bay of
   a viable mode is at 48°.
@@ -42,7 +41,9 @@ These are proved, for every mode and year:
   them. Nor is the flight computer, and the radio is never in two modes at once.
 - **No step of a switching order exceeds the available power,** in whole milliwatts, counting the
   surge as a device starts. Each step moves one switch, and the order leads from the present mode to
-  the one asked for. An order is found whenever any exists.
+  the one asked for. For a viable mode, an order is found whenever any exists.
+- **No order is given for a draft that isn't viable** in the present year, and its sheet has no
+  commands. That the tab, the sheet's dialog and the file show only those is tested.
 - **A mode that leaves any bay on a fuel line's route below 5 °C is never viable,** by however
   little. Each temperature is the one exact solution of the heat balance, rounded down to a
   thousandth of a degree, so rounding never changes a verdict.

@@ -42,6 +42,7 @@ pub fn describe_obstacle(obstacle: Obstacle) -> Text {
   match obstacle {
     :overload => "This mode takes more power than there is, so no order of switching can reach it."
     :surge(device) => "There's too little power for the {device.label.lower_ascii()}'s start-up surge, even with other devices paused."
+    :not_viable => "There's no order of switching, because this mode isn't viable."
   }
 }
 

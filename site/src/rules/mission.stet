@@ -4,7 +4,7 @@ import ./downlink { bits_between, bits_in_year, one_year_longer }
 import ./forecast { first_failure, is_viable }
 import ./generator { Year, available_power, final_year, first_year }
 import ./mode { Mode }
-import ./switching { Order, find_order }
+import ./switching { Obstacle, Order, find_order }
 
 // The mode that the team inherits: everything gathering, and only three years left.
 pub const inherited = Mode.of([
@@ -50,8 +50,6 @@ fn MissionV1.viable_part(self) -> Mission {
   mission
 }
 
-pub data NotViable {}
-
 const first_mission = Mission { past: [], present: inherited }
 
 pub fn Mission.new() -> Mission { first_mission }
@@ -70,12 +68,15 @@ pub fn Mission.order_to(self, mode: Mode) -> Order {
   // No command is ever given for a mode that isn't viable.
   claim if succeeds { is_viable(mode, @year()) }
 
-  // It only gives up if no order at all would get there on this year's power.
-  claim if fails {
+  // It only gives up on a viable one if no order at all would get there on this year's power.
+  claim if fails and is_viable(mode, @year()) {
     every other: Order { not other.leads(@present, mode, available_power(@year())) }
   }
 
-  find_order(@present, mode, available_power(@year()))
+  // Too little power is the more exact reason, so it comes first.
+  order = find_order(@present, mode, available_power(@year()))
+  if not is_viable(mode, @year()) { fail Obstacle.not_viable }
+  order
 }
 
 // Puts the probe in a new mode, and returns the commands that took it there.
@@ -94,7 +95,6 @@ pub fn Mission.switch_to(edit self, mode: Mode) -> Order {
   // A viable mode is only refused if there's no order of switching that reaches it.
   claim succeeds == (is_viable(mode, @year()) and (old self).order_to(mode) succeeds)
 
-  if not is_viable(mode, @year()) { fail NotViable {} }
   order = @order_to(mode)
   @present = mode
   order

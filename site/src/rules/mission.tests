@@ -17,8 +17,18 @@ test "flying stops in the last year that the mode is viable" {
 
 test "a mode that would freeze a line is refused, though there's power for it" {
   var mission = Mission()
-  expect mission.switch_to(Mode.of([:low_rate])) fails NotViable {}
+  expect mission.switch_to(Mode.of([:low_rate])) fails Obstacle.not_viable
   expect mission.present == inherited
+}
+
+test "too little power is still the reason for a mode that's too cold as well" {
+  var mission = Mission()
+  _ = mission.switch_to(lean)
+  mission.fly_to(2079)
+  cold = Mode.of([:high_rate, :camera, :spectrometer, :plasma_probe, :ray_telescope, :dust_counter])
+  expect not is_viable(cold, 2079)
+  expect mission.order_to(cold) fails Obstacle.surge(_)
+  expect mission.order_to(cold.with_on(:magnetometer)) fails Obstacle.overload
 }
 
 test "the log has a leg for each run of years, and counts only those that are finished" {

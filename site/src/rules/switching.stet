@@ -46,7 +46,8 @@ pub fn Order.mode_after(self, count: Size) -> Mode {
 pub fn Order.end(self) -> Mode { @mode_after(@steps.size) }
 
 // Says why there's no order. With `surge`, the mode would run, but that device can't be started.
-pub type Obstacle = overload | surge(Device)
+// With `not_viable`, there's power for every step, but the mode would leave something too cold.
+pub type Obstacle = overload | surge(Device) | not_viable
 
 // Each start leaves less room for the next one's surge, so the largest surges go first.
 const start_order =

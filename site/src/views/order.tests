@@ -51,7 +51,8 @@ test "there's no order to a mode that takes too much power" {
   tab = open_tab("/")
   tab.click("Tank heater")
   tab.click("Switching order")
-  expect tab.has_text(css(".empty"), "takes more power than there is")
+  expect tab.texts(css(".empty"))
+    == ["This mode takes more power than there is, so no order of switching can reach it."]
   expect tab.is_disabled("Send to probe")
 }
 
