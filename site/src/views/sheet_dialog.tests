@@ -107,3 +107,20 @@ test "the sheet gives no order to a mode that takes too much power" {
   expect rows(tab, 4).is_empty()
   expect tab.has_text(css(".sections > section:nth-child(4)"), "takes more power than there is")
 }
+
+test "the printed sheet has its verdict, sections and command, and no buttons or cutaway" {
+  tab = open_tab("/")
+  tab.click("Dust counter")
+  tab.click("Mode sheet")
+  for_the_screen: List<Text> = ["Download", "Print", "Close", css(".craft")]
+  expect for_the_screen.all(label => tab.is_visible(label))
+
+  tab.set_printing(true)
+  expect tab.texts(css(".finding b")) == [
+    "Viable through 2075. Lasts 5 years, and sends home 159.1 Gbit before it has to be left in 2075.",
+  ]
+  expect tab.texts(css(".sections h3")).map(title => title.lower_ascii())
+    == ["switches", "temperatures", "power and data", "order of switching"]
+  expect rows(tab, 4) == ["1. Switch off the dust counter 123,320 mW 9,080 mW"]
+  expect for_the_screen.filter(label => tab.is_visible(label)) == []
+}
