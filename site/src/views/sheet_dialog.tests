@@ -124,3 +124,26 @@ test "the printed sheet has its verdict, sections and command, and no buttons or
   expect rows(tab, 4) == ["1. Switch off the dust counter 123,320 mW 9,080 mW"]
   expect for_the_screen.filter(label => tab.is_visible(label)) == []
 }
+
+// These drafts have no order, a short one and a long one. The window is too short for any of them.
+test "any sheet is printed whole, and nothing else is" {
+  set_time_limit(2m)
+  tab = open_tab("/")
+  tab.resize(each(700, 1280), 500)
+  tab.click("Trade-offs")
+  tab.click(each("Tank heater", "Mid-rate radio", "22 years at 0 bit/s"))
+  tab.click("Mode sheet")
+  words = css(".sheet :is(h2, h3, p, tr)")
+  on_screen = tab.texts(words)
+  expect on_screen.size > 40
+
+  tab.set_printing(true)
+  expect tab.texts(words) == on_screen
+  expect tab.texts(css("button")) == []
+  expect tab.texts(css(".page :not(.sheet, .sheet *, :has(.sheet))")).all(text => text.is_empty())
+
+  // A box that scrolled would cut its end off.
+  paper = tab.bounding_box(css(".sheet"))
+  expect tab.bounding_boxes(words).all(box => box.y + box.height <= paper.y + paper.height)
+  expect not tab.overflows_horizontally(css(".sheet"))
+}
