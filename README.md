@@ -77,13 +77,13 @@ proved not to. These are only tested:
 - The score. From 2072 on, the best flight among all the modes has to score 100%.
 - What the page shows, the rest of the mode sheet, saving and undo. That includes the year that
   Start over names, and that no button but Undo and Redo takes years from a flight without asking.
+- That the printed sheet has every line of the one on screen, and no buttons or cutaway. The tests
+  use Chromium's print styles, and don't see where it breaks the pages.
 
 A saved flight is checked against the rules each time that it's loaded, and isn't read if it breaks
 one. The page then says so, and starts a new one. The first version of the page could fly a mode for
 a year too long, so a flight that it saved is taken back, with no notice, to its last viable year,
 or to the start if it has none.
-
-Printing is left to the browser, and isn't tested.
 
 ## What the brief left open
 
