@@ -23,15 +23,17 @@ the flight has reached. If another tab changes the year while it asks, the quest
 
 It's written in Stet, whose pages are experimental. It has only been tried in Chromium.
 
-## Questions for the owner
+## Limits
 
-- **Should an order of switching mind the cold?** Its steps are taken to be too quick for a bay to
-  cool or warm, so only their power is checked. Changing the first mode's radio passes through a
-  state that would settle with the starboard line at 0.7°. Going from the longest-lived mode to the
-  busiest starts the camera at −4.3°, though its limit is 8°.
-- **Should a mode with the radio off be viable?** It is, and no other can reach 2092.
-- **Should anything mind being hot, or being cold while it's off?** Nothing does. The hottest bay of
-  a viable mode is at 48°.
+- **An order of switching checks only power.** Cold limits apply to a mode's settled temperatures,
+  and the steps are taken to be too quick for a bay to cool or warm. Changing the first mode's radio
+  passes through a state that would settle with the starboard line at 0.7°. Going from the
+  longest-lived mode to the busiest starts the camera at −4.3°, though its limit is 8°.
+- **A mode with the radio off can be viable,** and no other can reach 2092.
+- **Nothing minds heat, or the cold while it's off.** The hottest bay of a viable mode is at 48°.
+- **A first-version save is stepped back without a notice.** That version of the page could fly a
+  mode for a year too long, so a flight that it saved is taken back to its last viable year, or to
+  the start if it has none.
 
 ## The rules that it keeps
 
@@ -43,7 +45,7 @@ These are proved, for every mode and year:
   surge as a device starts. Each step moves one switch, and the order leads from the present mode to
   the one asked for. For a viable mode, an order is found whenever any exists.
 - **No order is given for a draft that isn't viable** in the present year, and its sheet has no
-  commands. That the tab, the sheet's dialog and the file show only those is tested.
+  commands. What the tab, the sheet and its file then show is only tested.
 - **A mode that leaves any bay on a fuel line's route below 5 °C is never viable,** by however
   little. Each temperature is the one exact solution of the heat balance, rounded down to a
   thousandth of a degree, so rounding never changes a verdict.
@@ -60,12 +62,13 @@ These are proved, for every mode and year:
   years before the present one, each in the mode that flew it, and flying adds just those that it
   finishes.
 - Switching something off never warms a bay, and nor does age.
-- Start over does nothing until its question is answered with a yes.
+- Start over doesn't replace the flight until a question is answered with a yes. This proof relies
+  on Stet's experimental model of a page.
 
 The proofs stop at the probe's figures, and at the edge of the screen. They take as given the tables
-in craft.stet, the generator's curves, and the sums that define a mode's load and the heat that a
-bay gains and loses. Most say nothing of a call that panics, though working out a temperature is
-proved not to. These are only tested:
+in craft.stet, the generator's curves, and the sums that define a mode's load, its data in a year,
+and the heat that a bay gains and loses. Most say nothing of a call that panics, though working out
+a temperature or the data sent is proved not to. These are only tested:
 
 - Those figures and sums. A plain model with its own copy of them has to agree on when and why each
   of the 8,192 modes fails, and each device's figures are read back from the handbook.
@@ -81,9 +84,7 @@ proved not to. These are only tested:
   use Chromium's print styles, and don't see where it breaks the pages.
 
 A saved flight is checked against the rules each time that it's loaded, and isn't read if it breaks
-one. The page then says so, and starts a new one. The first version of the page could fly a mode for
-a year too long, so a flight that it saved is taken back, with no notice, to its last viable year,
-or to the start if it has none.
+one. The page then says so, and starts a new one.
 
 ## What the brief left open
 
