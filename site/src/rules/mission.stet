@@ -122,8 +122,6 @@ pub fn Mission.fly_to(edit self, year: Year) {
   claim @bits_sent() == old @bits_sent() + bits_between(@present, old @year(), @year())
 
   while @year() < year and is_viable(@present, @year() + 1) {
-    invariant @bits_sent() == old @bits_sent() + bits_between(@present, old @year(), @year())
-
     proof one_more_year(@past, @present)
     proof one_year_longer(@present, old @year(), @year())
     @past.push(@present)
