@@ -12,6 +12,8 @@ This page shows how many years each arrangement can last, and what gives out fir
   mode to print or download. For a draft that isn't viable, both say why there's no order.
 - **Send** the draft to the probe, **fly on** until it's about to fail, and find a leaner one. The
   **Log** scores your finished years against a perfect flight to the same year.
+- **Plan** the rest of the mission before you fly it, by hand or with **Suggest**, and follow it with
+  **Next step**.
 
 The flight is saved in the browser, and there's no server. Each change can be undone, until the page
 is reloaded or another tab changes the flight. **Start over** asks first, and names the year that
@@ -22,6 +24,36 @@ the flight has reached. If another tab changes the year while it asks, the quest
     stet test
 
 It's written in Stet, whose pages are experimental. It has only been tried in Chromium.
+
+## Planning
+
+A plan has an end year, from the present to 2092, and at most one change of mode for each year from
+the present to that one. It's saved with the flight, each action on it is one Undo, and Start over
+clears it. Planning never changes the probe.
+
+- **Add to plan** enters the draft for the slider's year, in place of any change there. It's disabled
+  for a year after the end. A change can be removed, or opened as the draft, which also moves the
+  slider to its year.
+- **A leg** is in use from its first year to the year that it's left or the plan ends, both included.
+  The first is the present mode, unless that's changed this year. A change to the mode that's
+  already running is still a leg, with no commands.
+- **A plan holds** if every mode is viable while it's in use. Its total is what "Sent so far" will
+  read in the end year. A broken plan names the first year that fails and each fault in it, and
+  has no total, and no commands or figures from the leg that fails on.
+- **Reserves** of power (0 to 50,000 mW) and warmth (0° to 20°) mark each leg that has less to spare.
+  They don't apply to surges, and never change viability, lifetimes or the score.
+- **Suggest** replaces the changes with the plan of greatest total that holds and keeps the reserves,
+  the most changes (0 to 21) and the ticked instruments. Among equals it takes the fewest changes,
+  and for each leg the mode that takes the least power. If none fits, it changes nothing, and names
+  the latest end year that would.
+- **Next step** flies to the next change's year, sends it and takes it off the plan, or with none
+  left flies to the end year. The draft becomes the probe's mode.
+- **Flying by hand** takes the end year along if it passes it. A change that falls outside the
+  plan's years is dropped, with a notice.
+- **A bad number** is refused with a message, and the old one stays. 2,000 may have its comma.
+- **Plan sheet** gives all of this, with devices by name, to print or download.
+
+In Trade-offs, the Log and the plan, each heater's icon has its initial beside it.
 
 ## Limits
 
