@@ -1,5 +1,5 @@
 import icons { Icon }
-import ../rules/craft { Device }
+import ../rules/craft { Device, devices_with_role }
 import ../rules/mode { Mode }
 
 // A mode at a glance. The vital devices are left out, since they're in every mode. Outside a
@@ -18,9 +18,21 @@ pub view DeviceIcons(mode: Mode, is_tab_stop: Bool = false) {
     for device in @devices {
       <span class="role-{device.role.name}" data-tip={device.label}>
         <DeviceIcon device={device}/>
+        if device.role == :heater { <span class="initial">{initial(device)}</span> }
       </span>
     }
   </span>
+}
+
+// The heaters share an icon, so a letter tells them apart.
+fn initial(heater: Device) -> Text { heater.label.first_bytes(1) }
+
+pub view HeaterKey() {
+  <p class="heater-key">
+    for heater in devices_with_role(:heater) {
+      <span><span class="initial role-heater">{initial(heater)}</span>" {heater.label}"</span>
+    }
+  </p>
 }
 
 pub view DeviceIcon(device: Device) {

@@ -6,7 +6,7 @@ import ../rules/generator { first_year }
 import ../rules/mission { Leg, Mission }
 import ../rules/score { Score }
 import ../wording { gigabits, years }
-import ./device_icons { DeviceIcons }
+import ./device_icons { DeviceIcons, HeaterKey }
 
 data Entry { first: Int, span: Text, bits: Int }
 Entry is fields.Fields
@@ -33,6 +33,7 @@ pub view FlightLog() {
       }
     }
   </data_table.Table>
+  <HeaterKey/>
 }
 
 fn entry_for(mission: Mission, leg: Leg) -> Entry {

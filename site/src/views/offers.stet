@@ -5,7 +5,7 @@ import ../rules/downlink { sent }
 import ../rules/generator { first_year }
 import ../rules/tradeoffs { Offer, best_offers, last_possible_year, offers, with_best_heaters }
 import ../wording { bit_rate, years }
-import ./device_icons { DeviceIcons }
+import ./device_icons { DeviceIcons, HeaterKey }
 
 const most_years = last_possible_year - first_year + 1
 const highest_rate = 1_400
@@ -20,6 +20,7 @@ pub view Offers() {
   <ul class="offers">
     for offer in @best key offer.years { <li><OfferButton offer={offer}/></li> }
   </ul>
+  <HeaterKey/>
 }
 
 fn x_of(lasts: Int) -> Int { 44 + lasts * 420 / most_years }
