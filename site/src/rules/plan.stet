@@ -1,0 +1,89 @@
+// A plan for the rest of the mission: when it ends, and the changes of mode on the way.
+import json { Json }
+import ./generator { Year, first_year }
+import ./mission { Leg, Mission }
+import ./mode { Mode }
+
+// No mode is viable after this year.
+pub const last_end_year = 2092
+
+pub type EndYear = Int where first_year <= it <= last_end_year
+
+pub data Change { key year: Year, mode: Mode }
+pub Change is Json
+
+pub type Plan { pub readonly end: EndYear = last_end_year, pub readonly changes: List<Change> = [] }
+  // The changes are in order, a year has at most one, and none comes after the end.
+  // allow(slow-guard): there are few years, so a long list soon has a pair that's out of order.
+  claim every later in 0..@changes.size {
+    every earlier in 0..later { @changes[earlier].year < @changes[later].year }
+  }
+  claim every change in @changes { change.year <= @end }
+
+pub Plan is Json
+
+pub fn Plan.new() -> Plan { Plan {} }
+
+// Says that none of the plan is in the past.
+pub fn Plan.is_from(self, present: Year) -> Bool {
+  present <= @end and @changes.all(change => change.year >= present)
+}
+
+// It replaces any change in the same year.
+pub fn Plan.add(edit self, added: Change) {
+  require added.year <= @end
+  claim identical(self, Plan { ..old self, changes: @changes })
+  claim every change: Change {
+    @changes.has(change)
+      == (change == added or (change.year != added.year and old @changes.has(change)))
+  }
+
+  @changes = @changes.filter(change => change.year < added.year)
+    + [added]
+    + @changes.filter(change => change.year > added.year)
+}
+
+pub fn Plan.remove(edit self, year: Year) {
+  claim identical(self, Plan { ..old self, changes: @changes })
+  claim every change: Change {
+    @changes.has(change) == (change.year != year and old @changes.has(change))
+  }
+
+  @changes.retain(change => change.year != year)
+}
+
+// Gives the plan these years, and returns the changes that fall outside them, which it drops.
+pub fn Plan.set_years(edit self, present: Year, end: EndYear) -> List<Change> {
+  claim @end == max(present, end) and @is_from(present)
+  claim every change: Change {
+    @changes.has(change) == (present <= change.year <= @end and old @changes.has(change))
+      and result.has(change) == (old @changes.has(change) and not @changes.has(change))
+  }
+
+  last = max(present, end)
+  dropped = @changes.filter(change => not (present <= change.year <= last))
+  @changes.retain(change => present <= change.year <= last)
+  @end = last
+  dropped
+}
+
+// Returns the year of a change, or the end year if there are no more.
+pub fn stop_year(changes: [Change], index: Size, end: Year) -> Year {
+  if index < changes.size { changes[index].year } else { end }
+}
+
+pub fn is_changed_in(changes: [Change], year: Year) -> Bool { changes.first()?.year == year }
+
+// A mode is still in use in the year that it's left, so each leg begins in the year that the one
+// before it ends.
+pub fn Plan.legs(self, mission: Mission) -> List<Leg> {
+  require @is_from(mission.year())
+
+  planned = List.filled_by(@changes.size, i => {
+    Leg { first: @changes[i].year, last: stop_year(@changes, i + 1, @end), mode: @changes[i].mode }
+  })
+
+  if is_changed_in(@changes, mission.year()) { return planned }
+  [Leg { first: mission.year(), last: stop_year(@changes, 0, @end), mode: mission.present }]
+    + planned
+}
