@@ -94,6 +94,15 @@ pub fn tightest_device(mode: Mode, year: Year) -> (Device, Int) {
   margins.min_by(((_, margin)) => margin) else panic("the receiver is always running")
 }
 
+pub fn spare_power(mode: Mode, year: Year) -> Int { available_power(year) - mode.load() }
+
+// Returns how many millidegrees the tightest of the fuel lines and running devices has to spare.
+pub fn spare_warmth(mode: Mode, year: Year) -> Int {
+  var least = tightest_device(mode, year).1
+  for line in FuelLine.all { least = min(least, line_margin(mode, year, line)) }
+  least
+}
+
 // Lists all that's wrong with a mode in a year.
 pub fn faults(mode: Mode, year: Year) -> List<Fault> {
   claim result.is_empty() == is_viable(mode, year)

@@ -1,7 +1,7 @@
 // A slow, plain model of the probe, to compare the forecasts with. The claims take the probe's
 // figures as they're given, so this keeps its own copy of each, and a slip in one shows up here.
 import ./craft { Bay, Device }
-import ./forecast { Fault, faults, first_failure }
+import ./forecast { Fault, faults, first_failure, spare_warmth }
 import ./generator { Year }
 import ./mode { Mode }
 import ./thermal { temperature }
@@ -111,4 +111,17 @@ test "the temperatures and faults are the model's in any year" (devices: List<De
   expect Bay.all.map(bay => F64(temperature(mode, year, bay)))
     == model_temperatures(mode.running(), year).map(degrees => (degrees * 1000.0).floor())
   expect faults(mode, year) == model_faults(mode.running(), year)
+}
+
+// Returns the least that a fuel line or a running device has to spare, in millidegrees.
+fn model_spare_warmth(running: [Device], year: Int) -> F64 {
+  settled = model_temperatures(running, year)
+  lines = [3, 4, 5, 6, 7, 8].map(bay => settled[bay] - 5.0)
+  devices = running.filter_map(device => settled[figures(device).0] - try figures(device).2)
+  ((lines + devices).min() else panic("there are lines")) * 1000.0
+}
+
+test "the warmth to spare is the model's in any year" (devices: List<Device>, year: Year) {
+  mode = Mode.of(devices)
+  expect F64(spare_warmth(mode, year)) == model_spare_warmth(mode.running(), year).floor()
 }
