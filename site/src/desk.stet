@@ -12,13 +12,13 @@ import ./rules/tradeoffs { last_possible_year }
 
 const step_time = 900ms
 
-// What's saved, and what Undo goes back through. A saved plan that breaks a claim of Mission or of
+// What's saved, and what Undo goes back through. A save that breaks a claim of Mission or of
 // Mode isn't read.
-data Plan { mission: Mission = Mission(), draft: Mode = inherited }
-Plan is Json { is_saved = true }
+data Saved { mission: Mission = Mission(), draft: Mode = inherited }
+Saved is Json { is_saved = true }
 
-live plan = storage.slot("petrel", Plan {}, on.outside_change: adopt_other_tab())
-var history = undo.History<Plan>.new()
+live slot = storage.slot("petrel", Saved {}, on.outside_change: adopt_other_tab())
+var history = undo.History<Saved>.new()
 
 // The switch that the pointer or the focus is on, whose effect is shown before it's pressed.
 pub var eyed: Device? = none
@@ -31,12 +31,12 @@ var future_year: Year? = none
 pub data Replay { order: Order, steps_done: Size }
 pub var replay: Replay? = none
 
-pub live mission = @plan.value.mission
-pub live draft = @plan.value.draft
+pub live mission = @slot.value.mission
+pub live draft = @slot.value.draft
 pub live can_undo = @history.can_undo()
 pub live can_redo = @history.can_redo()
-pub live is_fresh = @plan.value == Plan {}
-pub live is_save_unreadable = @plan.is_unreadable
+pub live is_fresh = @slot.value == Saved {}
+pub live is_save_unreadable = @slot.is_unreadable
 pub live year = @mission.year()
 pub live shown_year: Year = max(@year, @future_year else first_year)
 pub live is_changed = @draft != @mission.present
@@ -56,7 +56,7 @@ fn route_to(flight: Mission, mode: Mode) -> Route {
   :open(flight.order_to(mode) catch obstacle { return :blocked(obstacle) })
 }
 
-pub fn set_draft(mode: Mode) { change_plan(Plan { mission: @mission, draft: mode }) }
+pub fn set_draft(mode: Mode) { save_step(Saved { mission: @mission, draft: mode }) }
 
 // A press moves a switch from where it's shown, which during a replay may not be where it ends up.
 pub fn draft_if_pressed(device: Device) -> Mode {
@@ -76,7 +76,7 @@ pub fn send_draft() {
 
   // The button is disabled for a draft that the mission would refuse.
   order = switched.switch_to(@draft) catch _ { return }
-  change_plan(Plan { mission: switched, draft: @draft })
+  save_step(Saved { mission: switched, draft: @draft })
   @future_year = none
   @replay = Replay { order, steps_done: 0 }
   play_replay(order.steps.size)
@@ -85,34 +85,34 @@ pub fn send_draft() {
 pub fn fly_to(later: Year) {
   var flown = @mission
   flown.fly_to(later)
-  change_plan(Plan { mission: flown, draft: @draft })
+  save_step(Saved { mission: flown, draft: @draft })
 }
 
 pub fn start_over() {
-  change_plan(Plan {})
+  save_step(Saved {})
   @future_year = none
 }
 
 pub fn undo_change() {
-  var restored = copy @plan.value
+  var restored = copy @slot.value
   if @history.undo(edit restored) { save(restored) }
 }
 
 pub fn redo_change() {
-  var restored = copy @plan.value
+  var restored = copy @slot.value
   if @history.redo(edit restored) { save(restored) }
 }
 
-fn change_plan(changed: Plan) {
-  if changed != @plan.value { @history.record(@plan.value) }
+fn save_step(changed: Saved) {
+  if changed != @slot.value { @history.record(@slot.value) }
   save(changed)
 }
 
-fn save(changed: Plan) {
+fn save(changed: Saved) {
   end_replay()
   @eyed = none
   if changed.mission.year() != @year { @future_year = none }
-  @plan.set(changed)
+  @slot.set(changed)
 }
 
 // Undo would otherwise erase what the other tab did.
