@@ -34,7 +34,7 @@ test "every topic fits a phone" {
   tab = open_tab("/")
   tab.resize(360, 740)
   tab.click("Mid-rate radio")
-  for topic in ["Outlook", "Trade-offs", "Switching order", "Log"] {
+  for topic in ["Outlook", "Trade-offs", "Switching order", "Plan", "Log"] {
     tab.click(topic)
     expect not tab.overflows_horizontally(css("html"))
   }
@@ -44,7 +44,9 @@ test "every topic fits a phone" {
 test "no tip is for the pointer alone" {
   tab = open_tab("/")
   tab.click("Mid-rate radio")
-  tab.click(each("Outlook", "Trade-offs", "Switching order", "Log", "Handbook", "Mode sheet"))
+  tab.click(
+    each("Outlook", "Trade-offs", "Switching order", "Plan", "Log", "Handbook", "Mode sheet")
+  )
   stop = ":is(button, [tabindex='0'][data-tip])"
   expect tab.count(css("[data-tip]")) > 0
   expect tab.count(css("[data-tip]:not({stop}, {stop} *)")) == 0

@@ -1,20 +1,25 @@
-// The state of the operations desk: the mission, and the mode that's being drafted for it.
+// The state of the operations desk: the mission, the mode that's being drafted, and the plan.
 import json { Json }
 import storage
 import extra/undo
+import widgets/toasts
 import ./rules/craft { Device }
 import ./rules/forecast { first_failure }
 import ./rules/generator { Year, first_year }
 import ./rules/mission { Mission, inherited }
 import ./rules/mode { Mode }
+import ./rules/plan { Change, EndYear, Plan }
 import ./rules/switching { Obstacle, Order }
 import ./rules/tradeoffs { last_possible_year }
+import ./wording { describe_dropped }
 
 const step_time = 900ms
 
-// What's saved, and what Undo goes back through. A save that breaks a claim of Mission or of
-// Mode isn't read.
-data Saved { mission: Mission = Mission(), draft: Mode = inherited }
+// What's saved, and what Undo goes back through. A save that breaks a claim of its own or of its
+// parts isn't read.
+type Saved { mission: Mission = Mission(), draft: Mode = inherited, plan: Plan = Plan() }
+  claim @plan.is_from(@mission.year())
+
 Saved is Json { is_saved = true }
 
 live slot = storage.slot("petrel", Saved {}, on.outside_change: adopt_other_tab())
@@ -33,6 +38,7 @@ pub var replay: Replay? = none
 
 pub live mission = @slot.value.mission
 pub live draft = @slot.value.draft
+pub live plan = @slot.value.plan
 pub live can_undo = @history.can_undo()
 pub live can_redo = @history.can_redo()
 pub live is_fresh = @slot.value == Saved {}
@@ -56,7 +62,7 @@ fn route_to(flight: Mission, mode: Mode) -> Route {
   :open(flight.order_to(mode) catch obstacle { return :blocked(obstacle) })
 }
 
-pub fn set_draft(mode: Mode) { save_step(Saved { mission: @mission, draft: mode }) }
+pub fn set_draft(mode: Mode) { save_step(Saved { ..@slot.value, draft: mode }) }
 
 // A press moves a switch from where it's shown, which during a replay may not be where it ends up.
 pub fn draft_if_pressed(device: Device) -> Mode {
@@ -76,16 +82,47 @@ pub fn send_draft() {
 
   // The button is disabled for a draft that the mission would refuse.
   order = switched.switch_to(@draft) catch _ { return }
-  save_step(Saved { mission: switched, draft: @draft })
+  save_step(Saved { ..@slot.value, mission: switched })
   @future_year = none
   @replay = Replay { order, steps_done: 0 }
   play_replay(order.steps.size)
 }
 
 pub fn fly_to(later: Year) {
-  var flown = @mission
+  var flown = copy @mission
   flown.fly_to(later)
-  save_step(Saved { mission: flown, draft: @draft })
+  save_with_years(flown, @plan.end)
+}
+
+// The button is disabled for a year after the plan's end.
+pub fn add_to_plan() {
+  var changed = copy @plan
+  changed.add(Change { year: @shown_year, mode: @draft })
+  save_plan(changed)
+}
+
+pub fn remove_change(change_year: Year) {
+  var changed = copy @plan
+  changed.remove(change_year)
+  save_plan(changed)
+}
+
+// The slider goes to its year, so that Add to plan would replace it.
+pub fn open_change(change: Change) {
+  set_draft(change.mode)
+  @future_year = change.year
+}
+
+pub fn set_end_year(end: EndYear) { save_with_years(@mission, end) }
+
+fn save_plan(changed: Plan) { save_step(Saved { ..@slot.value, plan: changed }) }
+
+// The plan runs from the flight's present year to this end, and loses any change outside those.
+fn save_with_years(flight: Mission, end: EndYear) {
+  var changed = copy @plan
+  dropped = changed.set_years(flight.year(), end)
+  save_step(Saved { ..@slot.value, mission: flight, plan: changed })
+  if not dropped.is_empty() { toasts.show(describe_dropped(dropped), kind: :warning) }
 }
 
 pub fn start_over() {

@@ -231,3 +231,53 @@ test "however a save is damaged, the page either shows its year or says that it 
     expect not tab.is_visible(unread)
   }
 }
+
+// Returns a flight that has reached 2073 in the first mode, with this after its mission.
+fn saved_in_2073(rest: Str) -> Text {
+  flight = saved_flight([inherited.running(), inherited.running()], inherited.running())
+  "{flight.strip_suffix("}") else flight},{rest}}"
+}
+
+test "a flight that was saved before there were plans opens with an empty one" {
+  tab = open_tab("/")
+  tab.store(:local, "petrel", saved_in_2073(`"draft":` + saved_mode(inherited.running())))
+  tab.reload()
+  tab.click("Plan")
+  expect tab.texts(css(".total, .leg h4")) == ["83.3 Gbit", "2073–2092"]
+  expect tab.value("End year") == "2092"
+}
+
+test "so does one that was saved in the last year that any flight can reach" {
+  longest = Device.all.filter(
+    it => it.role is :vital | :heater or it.role == :instrument and it.bay != :optics
+  )
+  tab = open_tab("/")
+  tab.store(:local, "petrel", saved_flight(List.filled(21, longest), longest))
+  tab.reload()
+  tab.click("Plan")
+  expect tab.texts(css(".upshot h3, .leg h4"))
+    == ["Holds to 2092, with 0.0 Gbit sent in all.", "2092"]
+}
+
+test "a saved plan isn't read if it's out of order or outside its years" {
+  (end, years, is_read) = each<(Int, List<Int>, Bool)>(
+    (2080, [2073, 2080], true),
+    (2080, [2072], false),
+    (2080, [2081], false),
+    (2080, [2075, 2074], false),
+    (2080, [2075, 2075], false),
+    (2072, [], false),
+    (2093, [], false),
+  )
+  mode = saved_mode(inherited.running())
+  changes = years.map(it => `{"year":` + "{it}," + `"mode":` + mode + "}").join(",")
+  tab = open_tab("/")
+  tab.store(
+    :local,
+    "petrel",
+    saved_in_2073(`"plan":{"end":` + "{end}," + `"changes":[` + changes + "]}"),
+  )
+  tab.reload()
+  expect (standing(tab)[0], tab.is_visible(unread))
+    == if is_read { ("2073", false) } else { ("2071", true) }
+}

@@ -1,8 +1,11 @@
 // Puts the rules' figures into words.
 import ./rules/craft { cold_limit, fuel_limit }
-import ./rules/forecast { Fault }
+import ./rules/forecast { Fault, faults }
 import ./rules/generator { Year, available_power }
+import ./rules/mission { Leg }
 import ./rules/mode { Mode }
+import ./rules/plan { Change }
+import ./rules/review { LegFigures, Review }
 import ./rules/switching { Obstacle, Order }
 import ./rules/thermal { line_temperature, temperature }
 
@@ -58,6 +61,50 @@ table verb(is_kept: Bool, is_start: Bool) -> Str {
   false | true  => "Switch on"
   true  | false => "Pause"
   true  | true  => "Resume"
+}
+
+pub fn describe_finding(review: Review, end: Year) -> Text {
+  match review.finding {
+    :holds(total) => "Holds to {end}, with {gigabits(total)} sent in all."
+    :broken(year) => "Broken in {year}."
+  }
+}
+
+// Two modes are in use in the year of a change, and both may fail in it.
+pub fn describe_faults(review: Review) -> List<Text> {
+  :broken(year) = review.finding else return []
+  var lines = List<Text>()
+  for i, leg in review.legs[review.figures.size..] {
+    if leg.first > year { break }
+    when = if i == 0 { "" } else { "After the change in {year}: " }
+    lines += faults(leg.mode, year).map(fault => "{when}{describe_fault(fault, leg.mode, year)}")
+  }
+
+  lines
+}
+
+pub fn years_in_use(leg: Leg) -> Text {
+  if leg.first == leg.last { "{leg.first}" } else { "{leg.first}–{leg.last}" }
+}
+
+pub fn describe_figures(figures: LegFigures) -> Text {
+  spare = "{milliwatts(figures.spare_power)} and {degrees(figures.spare_warmth)}"
+  "Sends {gigabits(figures.bits)}, with {spare} to spare."
+}
+
+pub fn describe_commands(order: Order, year: Year) -> Text {
+  if order.steps.is_empty() { return "The probe is already in this mode." }
+  count = order.steps.size.with_noun("command", "commands")
+  "{count} in {year}, when the generator gives {milliwatts(order.available)}:"
+}
+
+pub fn describe_dropped(dropped: [Change]) -> Text {
+  listed = dropped.map(change => "{change.year}").join(", ")
+  if dropped.size == 1 {
+    "The change for {listed} is outside the plan's years, and was dropped."
+  } else {
+    "The changes for {listed} are outside the plan's years, and were dropped."
+  }
 }
 
 fn too_cold(label: Str, settled: Int, limit: Int) -> Text {

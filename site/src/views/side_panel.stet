@@ -7,12 +7,14 @@ import ./log { FlightLog }
 import ./offers { HeaterTip, Offers }
 import ./order { SwitchingOrder }
 import ./outlook { Outlook }
+import ./planner { Planner }
 import ./verdict { Verdict }
 
 table Topic | label: Str {
   outlook   | "Outlook"
   offers    | "Trade-offs"
   order     | "Switching order"
+  plan      | "Plan"
   log       | "Log"
 }
 
@@ -49,6 +51,7 @@ pub view SidePanel() {
         :outlook => <Outlook/>
         :offers => <Offers/>
         :order => <SwitchingOrder/>
+        :plan => <Planner/>
         :log => <FlightLog/>
       }
     </tabs.Panel>

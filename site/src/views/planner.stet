@@ -1,0 +1,48 @@
+// The Plan tab: what the team has planned, and whether it holds.
+import icons { Icon }
+import ../desk
+import ../rules/plan { last_end_year }
+import ../rules/review { review }
+import ../wording { describe_faults, describe_finding }
+import ./device_icons { HeaterKey }
+import ./number_field { NumberField }
+import ./planned_leg { PlannedLeg }
+
+pub view Planner() {
+  live found = review(desk.mission, desk.plan)
+  live can_add = desk.shown_year <= desk.plan.end
+
+  <div class="planner">
+    <div class="fields">
+      <NumberField
+        label="End year"
+        number={desk.plan.end}
+        low={desk.year}
+        high={last_end_year}
+        on.enter={desk.set_end_year(value)}
+      />
+    </div>
+    <div class="adding">
+      <button disabled={not @can_add} on.click={desk.add_to_plan()}>
+        <Icon name={icons.plus}/>
+        "Add to plan"
+      </button>
+      <p>
+        if @can_add {
+          "Enters the draft for {desk.shown_year}, the slider's year."
+        } else {
+          "The slider is at {desk.shown_year}, after the plan's end."
+        }
+      </p>
+    </div>
+    <div class="upshot" class.broken={@found.finding is :broken(_)} role="status">
+      <h3>{describe_finding(@found, desk.plan.end)}</h3>
+      for i, fault in describe_faults(@found) key i { <p>{fault}</p> }
+    </div>
+    // The list takes the focus when a change is removed.
+    <ol class="legs" aria-label="Legs" tabindex="-1">
+      for i, leg in @found.legs { <PlannedLeg leg={leg} figures={@found.figures.get(i)}/> }
+    </ol>
+    <HeaterKey/>
+  </div>
+}

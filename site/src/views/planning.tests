@@ -1,0 +1,47 @@
+// Steps and readings that the tests of the Plan tab share.
+import test_tabs { BrowserTab, css, open_tab }
+
+pub fn open_plan() -> BrowserTab {
+  tab = open_tab("/")
+  tab.click("Plan")
+  tab
+}
+
+pub fn enter(tab: BrowserTab, field: Str, typed: Str) {
+  tab.type(field, typed)
+  tab.press("enter")
+}
+
+pub fn add_draft(tab: BrowserTab, year: Int) {
+  tab.type("Look ahead", "{year}")
+  tab.click("Add to plan")
+}
+
+// Makes the plan of the ticket's second case, or one like it.
+pub fn open_two_changes(second_year: Int = 2078, end: Int = 2086) -> BrowserTab {
+  tab = open_plan()
+  enter(tab, "End year", "{end}")
+  for (offer, year) in [("8 years at 1,190 bit/s", 2073), ("16 years at 900 bit/s", second_year)] {
+    tab.click("Trade-offs")
+    tab.click(offer)
+    tab.click("Plan")
+    add_draft(tab, year)
+  }
+
+  tab
+}
+
+pub fn upshot(tab: BrowserTab) -> List<Text> { tab.texts(css(".upshot > *")) }
+
+pub fn spans(tab: BrowserTab) -> List<Text> { tab.texts(css(".leg h4")) }
+
+pub fn steps(tab: BrowserTab) -> List<Text> { tab.texts(css(".leg .step")) }
+
+pub fn notices(tab: BrowserTab) -> List<Text> {
+  tab.texts(css(".toast")).map(text => "{text.cut('.').0}.")
+}
+
+// Returns the year and "Sent so far".
+pub fn standing(tab: BrowserTab) -> List<Text> {
+  tab.texts(css(".standing div:first-child dd, .total"))
+}
