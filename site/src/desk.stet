@@ -10,6 +10,7 @@ import ./rules/mission { Mission, inherited }
 import ./rules/mode { Mode }
 import ./rules/plan { Change, EndYear, Plan }
 import ./rules/switching { Obstacle, Order }
+import ./rules/terms { Terms }
 import ./rules/tradeoffs { last_possible_year }
 import ./wording { describe_dropped }
 
@@ -39,6 +40,7 @@ pub var replay: Replay? = none
 pub live mission = @slot.value.mission
 pub live draft = @slot.value.draft
 pub live plan = @slot.value.plan
+pub live terms = @plan.terms
 pub live can_undo = @history.can_undo()
 pub live can_redo = @history.can_redo()
 pub live is_fresh = @slot.value == Saved {}
@@ -114,6 +116,12 @@ pub fn open_change(change: Change) {
 }
 
 pub fn set_end_year(end: EndYear) { save_with_years(@mission, end) }
+
+pub fn set_terms(asked: Terms) {
+  var changed = copy @plan
+  changed.terms = asked
+  save_plan(changed)
+}
 
 fn save_plan(changed: Plan) { save_step(Saved { ..@slot.value, plan: changed }) }
 

@@ -7,6 +7,7 @@ import ./rules/mode { Mode }
 import ./rules/plan { Change }
 import ./rules/review { LegFigures, Review }
 import ./rules/switching { Obstacle, Order }
+import ./rules/terms { Terms }
 import ./rules/thermal { line_temperature, temperature }
 
 pub fn watts(power: Int) -> Text { "{tenths((power + 50).floor_div(100))} W" }
@@ -90,6 +91,14 @@ pub fn years_in_use(leg: Leg) -> Text {
 pub fn describe_figures(figures: LegFigures) -> Text {
   spare = "{milliwatts(figures.spare_power)} and {degrees(figures.spare_warmth)}"
   "Sends {gigabits(figures.bits)}, with {spare} to spare."
+}
+
+// Names each reserve that a leg doesn't keep.
+pub fn reserve_marks(figures: LegFigures, terms: Terms) -> List<Text> {
+  var marks = List<Text>()
+  if not terms.has_power(figures.spare_power) { marks.push("Below the power reserve") }
+  if not terms.has_warmth(figures.spare_warmth) { marks.push("Below the warmth reserve") }
+  marks
 }
 
 pub fn describe_commands(order: Order, year: Year) -> Text {

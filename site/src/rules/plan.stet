@@ -3,6 +3,7 @@ import json { Json }
 import ./generator { Year, first_year }
 import ./mission { Leg, Mission }
 import ./mode { Mode }
+import ./terms { Terms }
 
 // No mode is viable after this year.
 pub const last_end_year = 2092
@@ -12,7 +13,11 @@ pub type EndYear = Int where first_year <= it <= last_end_year
 pub data Change { key year: Year, mode: Mode }
 pub Change is Json
 
-pub type Plan { pub readonly end: EndYear = last_end_year, pub readonly changes: List<Change> = [] }
+pub type Plan {
+  pub readonly end: EndYear = last_end_year,
+  pub readonly changes: List<Change> = [],
+  pub terms: Terms = Terms {},
+}
   // The changes are in order, a year has at most one, and none comes after the end.
   // allow(slow-guard): there are few years, so a long list soon has a pair that's out of order.
   claim every later in 0..@changes.size {
@@ -54,7 +59,7 @@ pub fn Plan.remove(edit self, year: Year) {
 
 // Gives the plan these years, and returns the changes that fall outside them, which it drops.
 pub fn Plan.set_years(edit self, present: Year, end: EndYear) -> List<Change> {
-  claim @end == max(present, end) and @is_from(present)
+  claim @end == max(present, end) and @is_from(present) and @terms == old @terms
   claim every change: Change {
     @changes.has(change) == (present <= change.year <= @end and old @changes.has(change))
       and result.has(change) == (old @changes.has(change) and not @changes.has(change))

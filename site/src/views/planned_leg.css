@@ -3,7 +3,9 @@
 header { display: flex; align-items: center; gap: 0.2rem; min-height: 1.9rem }
 h4 { flex: 1; margin: 0; font-size: 1rem; white-space: nowrap }
 
-p, ol { margin: 0; padding: 0 }
+p, ol { margin: 0 }
+ol { padding: 0 }
+.badge { justify-self: start }
 .spare { font-size: 0.93rem }
 .note { color: var(--faint); font-size: 0.85rem }
 

@@ -2,7 +2,7 @@
 import ../desk
 import ../rules/mission { Leg }
 import ../rules/review { LegFigures }
-import ../wording { describe_commands, describe_figures, describe_step, milliwatts, years_in_use }
+import ../wording { describe_commands, describe_figures, describe_step, milliwatts, reserve_marks, years_in_use }
 import ./device_icons { DeviceIcons }
 
 pub view PlannedLeg(leg: Leg, figures: LegFigures?) {
@@ -33,6 +33,7 @@ pub view PlannedLeg(leg: Leg, figures: LegFigures?) {
     <DeviceIcons mode={leg.mode} is_tab_stop={true}/>
     if figures is some(found) {
       <p class="spare">{describe_figures(found)}</p>
+      for mark in reserve_marks(found, desk.terms) { <p class="badge warning">{mark}</p> }
       if @change is not none {
         <p class="note">{describe_commands(found.order, leg.first)}</p>
         <ol>

@@ -3,6 +3,7 @@ import icons { Icon }
 import ../desk
 import ../rules/plan { last_end_year }
 import ../rules/review { review }
+import ../rules/terms { Terms, max_power_reserve, max_warmth_reserve }
 import ../wording { describe_faults, describe_finding }
 import ./device_icons { HeaterKey }
 import ./number_field { NumberField }
@@ -20,6 +21,20 @@ pub view Planner() {
         low={desk.year}
         high={last_end_year}
         on.enter={desk.set_end_year(value)}
+      />
+      <NumberField
+        label="Power reserve (mW)"
+        number={desk.terms.power_reserve}
+        low={0}
+        high={max_power_reserve}
+        on.enter={desk.set_terms(Terms { ..desk.terms, power_reserve: value })}
+      />
+      <NumberField
+        label="Warmth reserve (°)"
+        number={desk.terms.warmth_reserve}
+        low={0}
+        high={max_warmth_reserve}
+        on.enter={desk.set_terms(Terms { ..desk.terms, warmth_reserve: value })}
       />
     </div>
     <div class="adding">

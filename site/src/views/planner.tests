@@ -1,6 +1,7 @@
 import test_tabs { css, open_tab }
 import ./planning {
-  add_draft, enter, notices, open_plan, open_two_changes, spans, standing, steps, upshot,
+  add_draft, enter, marks, notices, open_plan, open_two_changes, power_field, spans, standing,
+  steps, upshot, warmth_field,
 }
 
 with test_tabs
@@ -162,4 +163,54 @@ test "two tabs work on one plan" {
   tab.press("enter")
   expect spans(tab) == ["2071–2078", "2078–2080"] and spans(other) == spans(tab)
   expect other.is_disabled("Undo")
+}
+
+test "a reserve marks the legs that have less to spare, and the plan still holds" {
+  tab = open_two_changes()
+  (power, warmth) = ("Below the power reserve", "Below the warmth reserve")
+  expect marks(tab) == [[], [], []]
+  enter(tab, power_field, "375")
+  expect marks(tab) == [[], [power], []]
+  enter(tab, power_field, "376")
+  expect marks(tab) == [[], [power], [power]]
+  enter(tab, warmth_field, "1")
+  expect marks(tab) == [[], [power], [power, warmth]]
+  enter(tab, power_field, "0")
+  expect marks(tab) == [[], [], [warmth]]
+  expect upshot(tab) == ["Holds to 2086, with 443.2 Gbit sent in all."]
+  tab.click("Undo")
+  tab.reload()
+  tab.click("Plan")
+  expect (tab.value(power_field), tab.value(warmth_field)) == ("376", "1")
+}
+
+test "a bad reserve is refused, and the old one is kept" {
+  tab = open_plan()
+  (field, most) = each((power_field, 50_000), (warmth_field, 20))
+  enter(tab, field, "{most}")
+  enter(tab, field, each("−1", "-1", "1.5", "x", "{most + 1}"))
+  expect notices(tab) == ["{field} must be a whole number from 0 to {most}."]
+  expect tab.value(field) == "{most}"
+}
+
+test "reserves change no verdict, offer or score" {
+  tab = open_plan()
+  tab.click("Fly a year")
+  readings = css(".verdict, .offers b, .score")
+  var before = List<Text>()
+  for topic in ["Trade-offs", "Log"] {
+    tab.click(topic)
+    before += tab.texts(readings)
+  }
+
+  tab.click("Plan")
+  enter(tab, power_field, "50,000")
+  enter(tab, warmth_field, "20")
+  var after = List<Text>()
+  for topic in ["Trade-offs", "Log"] {
+    tab.click(topic)
+    after += tab.texts(readings)
+  }
+
+  expect after == before and not tab.is_disabled("Fly to 2073")
 }

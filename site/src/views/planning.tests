@@ -1,6 +1,9 @@
 // Steps and readings that the tests of the Plan tab share.
 import test_tabs { BrowserTab, css, open_tab }
 
+pub const power_field = "Power reserve (mW)"
+pub const warmth_field = "Warmth reserve (°)"
+
 pub fn open_plan() -> BrowserTab {
   tab = open_tab("/")
   tab.click("Plan")
@@ -36,6 +39,11 @@ pub fn upshot(tab: BrowserTab) -> List<Text> { tab.texts(css(".upshot > *")) }
 pub fn spans(tab: BrowserTab) -> List<Text> { tab.texts(css(".leg h4")) }
 
 pub fn steps(tab: BrowserTab) -> List<Text> { tab.texts(css(".leg .step")) }
+
+// Returns each leg's marks.
+pub fn marks(tab: BrowserTab) -> List<List<Text>> {
+  List.filled_by(spans(tab).size, i => tab.texts(css(".leg:nth-child({i + 1}) .badge")))
+}
 
 pub fn notices(tab: BrowserTab) -> List<Text> {
   tab.texts(css(".toast")).map(text => "{text.cut('.').0}.")
