@@ -4,11 +4,13 @@ import storage
 import extra/undo
 import widgets/toasts
 import ./rules/craft { Device }
+import ./rules/following { has_next_step, next_step }
 import ./rules/forecast { first_failure }
 import ./rules/generator { Year, first_year }
 import ./rules/mission { Mission, inherited }
 import ./rules/mode { Mode }
 import ./rules/plan { Change, EndYear, Plan }
+import ./rules/review { review }
 import ./rules/switching { Obstacle, Order }
 import ./rules/terms { Terms }
 import ./rules/tradeoffs { last_possible_year }
@@ -51,6 +53,8 @@ pub live is_changed = @draft != @mission.present
 pub live failure_year = first_failure(@draft, @year)
 pub live is_viable = @failure_year > @year
 pub live is_last_year = @year == last_possible_year
+pub live plan_review = review(@mission, @plan)
+pub live can_follow = has_next_step(@mission, @plan, @plan_review)
 pub live is_replaying = play_replay.running
 
 // The positions of the switches in the cutaway.
@@ -85,7 +89,21 @@ pub fn send_draft() {
   // The button is disabled for a draft that the mission would refuse.
   order = switched.switch_to(@draft) catch _ { return }
   save_step(Saved { ..@slot.value, mission: switched })
+  show_sent(order)
+}
+
+pub fn follow_plan() {
+  if not @can_follow { return }
+  done = next_step(@mission, @plan) catch _ { panic("a plan that holds is never refused") }
+  save_step(Saved { mission: done.mission, draft: done.mission.present, plan: done.plan })
+  if done.order is some(order) { show_sent(order) }
+}
+
+fn show_sent(order: Order) {
   @future_year = none
+
+  // A planned change may be to the mode that's already running.
+  if order.steps.is_empty() { return }
   @replay = Replay { order, steps_done: 0 }
   play_replay(order.steps.size)
 }

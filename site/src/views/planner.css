@@ -7,6 +7,8 @@ p { margin: 0 }
 .adding button { flex: none }
 .adding p { color: var(--faint); font-size: 0.85rem }
 
+.tools { display: flex; flex-wrap: wrap; gap: 0.4rem }
+
 h3 { margin: 0; color: var(--fuel); font-size: 1.1rem }
 .broken h3 { color: var(--alarm) }
 

@@ -2,7 +2,6 @@
 import icons { Icon }
 import ../desk
 import ../rules/plan { last_end_year }
-import ../rules/review { review }
 import ../rules/terms { Terms, max_power_reserve, max_warmth_reserve }
 import ../wording { describe_faults, describe_finding }
 import ./device_icons { HeaterKey }
@@ -10,7 +9,7 @@ import ./number_field { NumberField }
 import ./planned_leg { PlannedLeg }
 
 pub view Planner() {
-  live found = review(desk.mission, desk.plan)
+  live found = desk.plan_review
   live can_add = desk.shown_year <= desk.plan.end
 
   <div class="planner">
@@ -49,6 +48,12 @@ pub view Planner() {
           "The slider is at {desk.shown_year}, after the plan's end."
         }
       </p>
+    </div>
+    <div class="tools">
+      <button disabled={not desk.can_follow} on.click={desk.follow_plan()}>
+        <Icon name={icons.step_forward}/>
+        "Next step"
+      </button>
     </div>
     <div class="upshot" class.broken={@found.finding is :broken(_)} role="status">
       <h3>{describe_finding(@found, desk.plan.end)}</h3>

@@ -1,4 +1,4 @@
-import test_tabs { css, open_tab }
+import test_tabs { css, open_tab, wait }
 import ./planning {
   add_draft, enter, marks, notices, open_plan, open_two_changes, power_field, spans, standing,
   steps, upshot, warmth_field,
@@ -10,6 +10,7 @@ test "the first mode alone is broken in 2074, and holds to 2073" {
   tab = open_plan()
   expect upshot(tab) == ["Broken in 2074.", "The generator is 1,169 mW short."]
   expect spans(tab) == ["2071–2092"] and tab.count(css(".spare")) == 0
+  expect tab.is_disabled("Next step")
   enter(tab, "End year", "2073")
   expect upshot(tab) == ["Holds to 2073, with 83.3 Gbit sent in all."]
   expect tab.texts(css(".leg :is(h4, .note, .spare)"))
@@ -213,4 +214,46 @@ test "reserves change no verdict, offer or score" {
   }
 
   expect after == before and not tab.is_disabled("Fly to 2073")
+}
+
+test "Next step flies to a change and sends it, as one Undo" {
+  tab = open_two_changes()
+  tab.click("Next step")
+  expect standing(tab) == ["2073", "83.3 Gbit"] and spans(tab) == ["2073–2078", "2078–2086"]
+  expect upshot(tab) == ["Holds to 2086, with 443.2 Gbit sent in all."]
+  expect tab.texts(css(".verdict .eyebrow")) == ["The present mode · viable through 2078"]
+  tab.click("Switching order")
+  wait(2s)
+  expect tab.texts(css("li.done .command"))
+    == ["Switch off the ray telescope", "Switch off the port heater"]
+
+  tab.click("Plan")
+  tab.click("Undo")
+  expect standing(tab) == ["2071", "0.0 Gbit"]
+  expect spans(tab) == ["2071–2073", "2073–2078", "2078–2086"]
+}
+
+test "three steps reach the end year with the plan's total" {
+  tab = open_two_changes()
+  for _ in 0..3 { tab.click("Next step") }
+  expect standing(tab) == ["2086", "443.2 Gbit"] and tab.is_disabled("Next step")
+  expect notices(tab) == []
+  tab.click("Log")
+  expect tab.texts(css(".log tbody td:first-child")) == ["2071–2072", "2073–2077", "Since 2078"]
+}
+
+test "a change in the end year is still a step, and the last flight discards the draft" {
+  tab = open_plan()
+  enter(tab, "End year", "2071")
+  expect tab.is_disabled("Next step")
+  tab.click("Camera")
+  tab.click("Add to plan")
+  tab.click("Next step")
+  expect tab.texts(css(".verdict .eyebrow")) == ["The present mode · viable through 2078"]
+  expect standing(tab)[0] == "2071" and tab.is_disabled("Next step")
+
+  enter(tab, "End year", "2075")
+  tab.click("Tank heater")
+  tab.click("Next step")
+  expect standing(tab)[0] == "2075" and tab.is_disabled("Discard")
 }
