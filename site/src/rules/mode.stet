@@ -1,6 +1,6 @@
 // A mode is the position of every switch on the probe.
 import json { Json }
-import ./craft { Device }
+import ./craft { Device, devices_with_role }
 
 // The transmitter runs in one of its modes, or in none.
 pub fn are_rivals(a: Device, b: Device) -> Bool {
@@ -74,6 +74,15 @@ pub fn Mode.transmitter(self) -> Device? {
 // Returns the milliwatts that the mode takes once everything has started.
 pub fn Mode.load(self) -> Int {
   Device.all.sum(device => if @is_on(device) { Int(device.draw) } else { 0 })
+}
+
+pub fn every_mode() -> List<Mode> {
+  var modes = [Mode.of([])] + devices_with_role(:transmitter).map(radio => Mode.of([radio]))
+  for device in Device.all {
+    if device.role is :instrument | :heater { modes += modes.map(mode => mode.with_on(device)) }
+  }
+
+  modes
 }
 
 pub proof fn receiver_is_always_on(mode: Mode) { claim mode.is_on(:receiver) }

@@ -17,3 +17,7 @@ test "no run of flips reaches the receiver" (flips: List<Device>) {
     expect mode.is_on(:receiver)
   }
 }
+
+test "every mode is listed once" {
+  expect every_mode().size == 8_192 and Set.of(every_mode().map(it => it.running())).size == 8_192
+}

@@ -57,6 +57,8 @@ pub fn Plan.remove(edit self, year: Year) {
   @changes.retain(change => change.year != year)
 }
 
+pub fn Plan.with_changes(self, changes: List<Change>) -> Plan { Plan { ..self, changes } }
+
 // Gives the plan these years, and returns the changes that fall outside them, which it drops.
 pub fn Plan.set_years(edit self, present: Year, end: EndYear) -> List<Change> {
   claim @end == max(present, end) and @is_from(present) and @terms == old @terms
