@@ -11,6 +11,7 @@ import ./rules/mission { Mission, inherited }
 import ./rules/mode { Mode }
 import ./rules/plan { Change, EndYear, Plan }
 import ./rules/review { review }
+import ./rules/suggestion { Suggestion, suggest }
 import ./rules/switching { Obstacle, Order }
 import ./rules/terms { Terms }
 import ./rules/tradeoffs { last_possible_year }
@@ -139,6 +140,12 @@ pub fn set_terms(asked: Terms) {
   var changed = copy @plan
   changed.terms = asked
   save_plan(changed)
+}
+
+pub fn suggest_plan() -> Suggestion {
+  suggestion = suggest(@mission, @plan)
+  if suggestion is :found(suggested) { save_plan(suggested) }
+  suggestion
 }
 
 fn save_plan(changed: Plan) { save_step(Saved { ..@slot.value, plan: changed }) }

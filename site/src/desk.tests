@@ -245,6 +245,11 @@ test "a flight that was saved before there were plans opens with an empty one" {
   tab.click("Plan")
   expect tab.texts(css(".total, .leg h4")) == ["83.3 Gbit", "2073–2092"]
   expect tab.value("End year") == "2092"
+
+  tab.type("Most changes", "3")
+  tab.click("Suggest")
+  expect tab.texts(css(".upshot h3")) == ["Holds to 2092, with 443.2 Gbit sent in all."]
+  expect tab.is_visible(css(".leg:first-child [aria-label='Remove the 2073 change']"))
 }
 
 test "so does one that was saved in the last year that any flight can reach" {

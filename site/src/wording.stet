@@ -6,6 +6,7 @@ import ./rules/mission { Leg }
 import ./rules/mode { Mode }
 import ./rules/plan { Change }
 import ./rules/review { LegFigures, Review }
+import ./rules/suggestion { Suggestion }
 import ./rules/switching { Obstacle, Order }
 import ./rules/terms { Terms }
 import ./rules/thermal { line_temperature, temperature }
@@ -105,6 +106,14 @@ pub fn describe_commands(order: Order, year: Year) -> Text {
   if order.steps.is_empty() { return "The probe is already in this mode." }
   count = order.steps.size.with_noun("command", "commands")
   "{count} in {year}, when the generator gives {milliwatts(order.available)}:"
+}
+
+pub fn describe_suggestion(suggestion: Suggestion) -> Text {
+  match suggestion {
+    :found(plan) => "The best plan makes {plan.changes.size.with_noun("change", "changes")}."
+    :none_fits(some(latest)) => "No plan fits. The latest end year that would is {latest}."
+    :none_fits(none) => "No plan fits, whatever the end year."
+  }
 }
 
 pub fn describe_dropped(dropped: [Change]) -> Text {

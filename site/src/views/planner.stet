@@ -7,6 +7,7 @@ import ../wording { describe_faults, describe_finding }
 import ./device_icons { HeaterKey }
 import ./number_field { NumberField }
 import ./planned_leg { PlannedLeg }
+import ./suggester { Suggester }
 
 pub view Planner() {
   live found = desk.plan_review
@@ -36,6 +37,7 @@ pub view Planner() {
         on.enter={desk.set_terms(Terms { ..desk.terms, warmth_reserve: value })}
       />
     </div>
+    <Suggester/>
     <div class="adding">
       <button disabled={not @can_add} on.click={desk.add_to_plan()}>
         <Icon name={icons.plus}/>
