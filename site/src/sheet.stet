@@ -6,6 +6,7 @@ import ./rules/forecast { faults, first_failure, is_viable }
 import ./rules/generator { Year, available_power }
 import ./rules/mission { Mission }
 import ./rules/mode { Mode }
+import ./rules/switching { Order }
 import ./rules/thermal { line_temperature, temperature }
 import ./wording {
   bit_rate, degrees, describe_fault, describe_obstacle, describe_step, gigabits, lifetime,
@@ -16,8 +17,8 @@ import ./wording {
 pub data Row { cells: List<Text> }
 pub Row is fields.Fields
 
-// A section that has no rows shows its note.
-pub data Section { key title: Text, headings: List<Text>, rows: List<Row>, note: Text = "" }
+// A section's lines come before its rows. One that has no rows shows its note.
+pub data Section { key title: Text, lines: List<Text> = [], headings: List<Text>, rows: List<Row>, note: Text = "" }
 
 pub data Sheet { title: Text, verdict: Text, faults: List<Text>, sections: List<Section> }
 
@@ -103,12 +104,18 @@ fn budgets(mode: Mode, years: [Year]) -> Section {
 }
 
 fn commands(mission: Mission, mode: Mode) -> Section {
-  blank = Section { title: "Order of switching", headings: ["Step", "Demand", "Spare"], rows: [] }
+  blank = Section { title: "Order of switching", headings: step_headings, rows: [] }
   order = mission.order_to(mode) catch obstacle {
     return Section { ..blank, note: describe_obstacle(obstacle) }
   }
 
-  rows = List.filled_by(order.steps.size, i => {
+  Section { ..blank, rows: step_rows(order), note: "The probe is already in this mode." }
+}
+
+pub const step_headings: List<Text> = ["Step", "Demand", "Spare"]
+
+pub fn step_rows(order: Order) -> List<Row> {
+  List.filled_by(order.steps.size, i => {
     demand = order.steps[i].demand()
     Row {
       cells: [
@@ -118,8 +125,6 @@ fn commands(mission: Mission, mode: Mode) -> Section {
       ],
     }
   })
-
-  Section { ..blank, rows, note: "The probe is already in this mode." }
 }
 
 fn year_headings(first: Str, years: [Year]) -> List<Text> {
@@ -134,7 +139,7 @@ fn by_year(name: Str, years: [Year], figure: fn(Year) -> Text) -> Row {
 pub fn Sheet.text(self) -> Text {
   var lines = [@title.upper_ascii(), "", @verdict] + @faults
   for section in @sections {
-    lines += ["", section.title.upper_ascii()]
+    lines += ["", section.title.upper_ascii()] + section.lines
     if section.rows.is_empty() {
       lines.push(section.note)
     } else {

@@ -9,7 +9,7 @@ import ./number_field { NumberField }
 import ./planned_leg { PlannedLeg }
 import ./suggester { Suggester }
 
-pub view Planner() {
+pub view Planner(on.show_sheet) {
   live found = desk.plan_review
   live can_add = desk.shown_year <= desk.plan.end
 
@@ -56,6 +56,7 @@ pub view Planner() {
         <Icon name={icons.step_forward}/>
         "Next step"
       </button>
+      <button on.click={on.show_sheet()}><Icon name={icons.file_text}/>"Plan sheet"</button>
     </div>
     <div class="upshot" class.broken={@found.finding is :broken(_)} role="status">
       <h3>{describe_finding(@found, desk.plan.end)}</h3>

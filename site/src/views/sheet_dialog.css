@@ -11,5 +11,6 @@ h3 { margin: 0 0 0.3rem; font-size: 0.8rem; letter-spacing: 0.08em; text-transfo
 
 .sections { display: grid; grid-template-columns: repeat(auto-fit, minmax(min(24rem, 100%), 1fr)); gap: 1rem 2rem }
 section { min-width: 0; break-inside: avoid }
+.line { margin: 0 0 0.3rem; font-size: 0.9rem }
 
 @media print { .tools { display: none } }

@@ -1,35 +1,31 @@
-// The mode sheet, as a page to read, print or download.
+// A sheet, as a page to read, print or download.
 import browser
 import icons { Icon }
 import widgets/dialog
-import ../desk
 import ../sheet { Sheet }
 import ./figures { Figures }
 
-pub view SheetDialog(on.close) {
-  live sheet = Sheet(desk.mission, desk.draft)
+pub view SheetDialog(sheet: Sheet, label: Str, file_name: Str, is_failing: Bool, on.close) {
+  fn download() { Files.download(File([sheet.text()], file_name)) }
 
-  fn download() {
-    Files.download(File([@sheet.text()], "petrel-mode-{desk.year}.txt"))
-  }
-
-  <dialog.Dialog class="light sheet" aria-label="Mode sheet" on.close={on.close()}>
+  <dialog.Dialog class="light sheet" aria-label={label} on.close={on.close()}>
     <header>
-      <h2>{@sheet.title}</h2>
+      <h2>{sheet.title}</h2>
       <div class="tools">
         <button on.click={download()}><Icon name={icons.download}/>"Download"</button>
         <button on.click={Window.print()}><Icon name={icons.printer}/>"Print"</button>
         <button class="ghost" on.click={on.close()}>"Close"</button>
       </div>
     </header>
-    <div class="finding" class.failing={not desk.is_viable}>
-      <p><b>{@sheet.verdict}</b></p>
-      for fault in @sheet.faults { <p>{fault}</p> }
+    <div class="finding" class.failing={is_failing}>
+      <p><b>{sheet.verdict}</b></p>
+      for fault in sheet.faults { <p>{fault}</p> }
     </div>
     <div class="sections">
-      for section in @sheet.sections {
+      for section in sheet.sections {
         <section>
           <h3>{section.title}</h3>
+          for i, line in section.lines key i { <p class="line">{line}</p> }
           <Figures section={section}/>
         </section>
       }

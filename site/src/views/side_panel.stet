@@ -18,7 +18,7 @@ table Topic | label: Str {
   log       | "Log"
 }
 
-pub view SidePanel() {
+pub view SidePanel(on.show_plan_sheet) {
   var topic = Topic.outlook
 
   fn send() {
@@ -51,7 +51,7 @@ pub view SidePanel() {
         :outlook => <Outlook/>
         :offers => <Offers/>
         :order => <SwitchingOrder/>
-        :plan => <Planner/>
+        :plan => <Planner on.show_sheet={on.show_plan_sheet()}/>
         :log => <FlightLog/>
       }
     </tabs.Panel>

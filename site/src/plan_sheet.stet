@@ -1,0 +1,61 @@
+// The plan sheet, which says in words all that the Plan tab shows.
+import ./rules/craft { Device }
+import ./rules/mission { Leg, Mission }
+import ./rules/plan { Plan }
+import ./rules/review { LegFigures, review }
+import ./sheet { Row, Section, Sheet, step_headings, step_rows }
+import ./wording {
+  describe_commands, describe_faults, describe_figures, describe_finding, gigabits, milliwatts,
+  reserve_marks, years_in_use,
+}
+
+pub fn plan_sheet(mission: Mission, plan: Plan) -> Sheet {
+  found = review(mission, plan)
+  legs =
+    List.filled_by(found.legs.size, i => leg_section(found.legs[i], found.figures.get(i), plan))
+  Sheet {
+    title: "Petrel plan sheet, {mission.year()}",
+    verdict: describe_finding(found, plan.end),
+    faults: describe_faults(found),
+    sections: [terms_section(mission, plan)] + legs,
+  }
+}
+
+fn terms_section(mission: Mission, plan: Plan) -> Section {
+  ticked = plan.terms.ticked.running().filter(device => device.role == :instrument)
+  Section {
+    title: "Terms",
+    lines: [
+      "On in every suggested leg: {if ticked.is_empty() { "nothing is ticked" } else { names(ticked) }}.",
+    ],
+    headings: ["Term", "Value"],
+    rows: [
+      Row { cells: ["Sent so far", gigabits(mission.bits_sent())] },
+      Row { cells: ["End year", "{plan.end}"] },
+      Row { cells: ["Power reserve", milliwatts(plan.terms.power_reserve)] },
+      Row { cells: ["Warmth reserve", "{plan.terms.warmth_reserve}°"] },
+      Row { cells: ["Most changes to suggest", "{plan.terms.most_changes}"] },
+    ],
+  }
+}
+
+fn leg_section(leg: Leg, figures: read LegFigures?, plan: Plan) -> Section {
+  var section = Section {
+    title: years_in_use(leg),
+    lines: ["Running: {names(leg.mode.running())}."],
+    headings: step_headings,
+    rows: [],
+    note: "There are no figures or commands, because the plan is broken.",
+  }
+
+  found = figures else return section
+
+  section.lines.push(describe_figures(found))
+  section.lines += reserve_marks(found, plan.terms).map(mark => "{mark}.")
+  section.rows = step_rows(found.order)
+  section.note = describe_commands(found.order, leg.first)
+  if not section.rows.is_empty() { section.lines.push(section.note) }
+  section
+}
+
+fn names(devices: [Device]) -> Text { devices.map(device => device.label).join(", ") }

@@ -1,0 +1,96 @@
+import test_tabs { BrowserTab, css }
+import ./views/planning { enter, open_plan, open_two_changes, power_field, steps, warmth_field }
+
+with test_tabs
+
+const words = css(".sheet :is(h2, h3, p, tr)")
+
+// Returns the lines of the sheet, once it's seen that its file has the same ones.
+fn read_sheet(tab: BrowserTab) -> List<Text> {
+  tab.click("Plan sheet")
+  tab.click("Download")
+  [file] = tab.downloads() else panic("expected one download")
+  expect file.name == "petrel-plan-2071.txt"
+  in_file = file.text().lines().filter(line => not line.is_empty())
+  shown = tab.texts(words).filter(line => not line.is_empty())
+  expect in_file.map(line => line.words().list().join(" ").lower_ascii())
+    == shown.map(line => line.lower_ascii())
+  shown
+}
+
+test "the sheet and its file give the terms, and each leg's devices, figures and commands" {
+  tab = open_two_changes()
+  enter(tab, power_field, "375")
+  enter(tab, warmth_field, "1")
+  enter(tab, "Most changes", "4")
+  tab.click(css("fieldset label", text: "Camera"))
+  lines = read_sheet(tab)
+  expect lines[..2] == ["Petrel plan sheet, 2071", "Holds to 2086, with 443.2 Gbit sent in all."]
+  expect lines[3..] == [
+    "On in every suggested leg: Camera.",
+    "Term Value",
+    "Sent so far 0.0 Gbit",
+    "End year 2086",
+    "Power reserve 375 mW",
+    "Warmth reserve 1°",
+    "Most changes to suggest 4",
+    "2071–2073",
+    "Running: Command receiver, Flight computer, High-rate radio, Camera, Spectrometer, Plasma probe, Magnetometer, Ray telescope, Dust counter, Port heater, Keel heater.",
+    "Sends 83.3 Gbit, with 836 mW and 6.1° to spare.",
+    "The probe is already in this mode.",
+    "2073–2078",
+    "Running: Command receiver, Flight computer, High-rate radio, Camera, Spectrometer, Plasma probe, Magnetometer, Dust counter, Keel heater.",
+    "Sends 187.8 Gbit, with 11 mW and 1.3° to spare.",
+    "Below the power reserve.",
+    "2 commands in 2073, when the generator gives 128,336 mW:",
+    "Step Demand Spare",
+    "1. Switch off the ray telescope 122,080 mW 6,256 mW",
+    "2. Switch off the port heater 118,480 mW 9,856 mW",
+    "2078–2086",
+    "Running: Command receiver, Flight computer, Mid-rate radio, Camera, Plasma probe, Ray telescope, Dust counter, Port heater, Starboard heater.",
+    "Sends 172.1 Gbit, with 375 mW and 0.0° to spare.",
+    "Below the warmth reserve.",
+    "8 commands in 2078, when the generator gives 118,491 mW:",
+    "Step Demand Spare",
+    "1. Switch off the high-rate radio 84,680 mW 33,811 mW",
+    "2. Switch off the spectrometer 76,050 mW 42,441 mW",
+    "3. Switch off the magnetometer 72,980 mW 45,511 mW",
+    "4. Switch off the keel heater 68,580 mW 49,911 mW",
+    "5. Switch on the mid-rate radio 93,680 mW 24,811 mW",
+    "6. Switch on the ray telescope 94,800 mW 23,691 mW",
+    "7. Switch on the port heater 96,500 mW 21,991 mW",
+    "8. Switch on the starboard heater 103,300 mW 15,191 mW",
+  ]
+}
+
+test "a broken plan's sheet and file have no total, and no commands from the leg that fails on" {
+  lines = read_sheet(open_two_changes(second_year: 2079))
+  expect lines[1..3] == ["Broken in 2079.", "The generator is 1,904 mW short."]
+  expect lines.filter(line => line.contains("Switch ") or line.contains("Sends "))
+    == ["Sends 83.3 Gbit, with 836 mW and 6.1° to spare."]
+  expect lines.count(line => line.starts_with("Running: ")) == 3
+}
+
+test "a sheet keeps the commands that come before the leg that fails" {
+  lines = read_sheet(open_two_changes(end: 2087))
+  expect lines[1] == "Broken in 2087."
+  expect lines.count(line => line.contains("Switch ")) == 2
+}
+
+test "the longest sheet is printed whole, and nothing else is" {
+  set_time_limit(2m)
+  tab = open_plan()
+  tab.resize(each(700, 1280), 500)
+  tab.click("Suggest")
+  command_count = steps(tab).size
+  tab.click("Plan sheet")
+  on_screen = tab.texts(words)
+  expect tab.count(css(".sheet tbody tr:has(td + td + td)")) == command_count
+
+  tab.set_printing(true)
+  expect tab.texts(words) == on_screen and tab.texts(css("button")) == []
+  expect tab.texts(css(".page :not(.sheet, .sheet *)")).all(text => text.is_empty())
+  paper = tab.bounding_box(css(".sheet"))
+  expect tab.bounding_boxes(words).all(box => box.y + box.height <= paper.y + paper.height)
+  expect not tab.overflows_horizontally(css(".sheet"))
+}
