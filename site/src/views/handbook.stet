@@ -24,6 +24,10 @@ pub view Handbook(on.close) {
         <b>"Fly on"</b>
         " until the mode is about to fail, and then find a leaner one. The log keeps score."
       </li>
+      <li>
+        <b>"Or plan it first."</b>
+        " In Plan, add drafts for later years or ask for a suggestion, and follow it step by step."
+      </li>
     </ol>
     <p>
       "Every watt that a device draws becomes heat in its bay. The arrows show it crossing to colder bays, on its way out to space. "

@@ -1,4 +1,4 @@
-import test_tabs { css, open_tab, wait }
+import test_tabs { BrowserTab, css, open_tab, wait }
 import ./planning {
   add_draft, enter, marks, notices, open_plan, open_two_changes, power_field, spans, standing,
   steps, upshot, warmth_field,
@@ -256,4 +256,61 @@ test "a change in the end year is still a step, and the last flight discards the
   tab.click("Tank heater")
   tab.click("Next step")
   expect standing(tab)[0] == "2075" and tab.is_disabled("Discard")
+}
+
+test "the longest plan, its sheet and all five tabs fit a phone" {
+  set_time_limit(2m)
+  tab = open_plan()
+  tab.resize(360, 740)
+  tab.click("Suggest")
+  enter(tab, power_field, "50000")
+  for part in ["html", "[role=tablist]", ".planner"] {
+    expect not tab.overflows_horizontally(css(part))
+  }
+
+  tab.click("Plan sheet")
+  expect not tab.overflows_horizontally(css(".sheet"))
+}
+
+fn tab_to(tab: BrowserTab, name: Str) {
+  for _ in 0..80 {
+    if tab.count(css(":focus")) == 1 and tab.name_of(css(":focus")) == name { return }
+    tab.press("tab")
+  }
+
+  panic("the Tab key never reached {name}")
+}
+
+test "a plan can be made, changed and followed by keyboard" {
+  set_time_limit(2m)
+  tab = open_tab("/")
+  tab_to(tab, "Outlook")
+  for _ in 0..3 { tab.press("right") }
+  tab_to(tab, "Most changes")
+  tab.type("Most changes", "3")
+  tab_to(tab, "Suggest")
+  tab.press("enter")
+  expect spans(tab) == ["2071–2073", "2073–2078", "2078–2086", "2086–2092"]
+
+  tab_to(tab, "Open as draft: the 2078 change")
+  tab.press("enter")
+  tab_to(tab, "Remove the 2078 change")
+  tab.press("enter")
+  expect upshot(tab)[0] == "Broken in 2079." and tab.is_focused(css(".legs"))
+  tab_to(tab, "Add to plan")
+  tab.press("enter")
+  tab_to(tab, "Next step")
+  for _ in 0..4 { tab.press("enter") }
+  expect standing(tab) == ["2092", "443.2 Gbit"]
+}
+
+test "whatever is done in the Plan tab, the page goes on and its save can be read" {
+  set_time_limit(2m)
+  tab = open_two_changes()
+  for _ in 0..10 {
+    tab.run_random_steps(6)
+    tab.reload()
+    tab.click("Plan")
+    expect upshot(tab).size > 0 and tab.count(css(".alert.warning")) == 0
+  }
 }

@@ -14,4 +14,10 @@
 /* There's room for the tip, so that the buttons don't move when it comes and goes. */
 .summary { min-height: 7.6rem }
 
-@media (width < 44rem) { .side-panel { padding-inline: 0.8rem } }
+@media (width < 44rem) {
+  .side-panel { padding-inline: 0.8rem }
+
+  /* All five tabs stay in view. */
+  .side-panel :global([role="tablist"]) { flex-wrap: wrap; justify-content: space-between; gap: 0 0.4rem }
+  .side-panel :global([role="tab"]) { font-size: 0.87rem }
+}

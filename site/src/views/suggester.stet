@@ -26,6 +26,7 @@ pub view Suggester() {
         <label>
           <input
             type="checkbox"
+            aria-label="{device.label} in every leg"
             checked={desk.terms.ticked.is_on(device)}
             on.change={tick(device, checked)}
           />
