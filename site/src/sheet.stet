@@ -18,7 +18,13 @@ pub data Row { cells: List<Text> }
 pub Row is fields.Fields
 
 // A section's lines come before its rows. One that has no rows shows its note.
-pub data Section { key title: Text, lines: List<Text> = [], headings: List<Text>, rows: List<Row>, note: Text = "" }
+pub data Section {
+  key title: Text,
+  lines: List<Text> = [],
+  headings: List<Text>,
+  rows: List<Row>,
+  note: Text = "",
+}
 
 pub data Sheet { title: Text, verdict: Text, faults: List<Text>, sections: List<Section> }
 

@@ -40,7 +40,15 @@ pub view Masthead() {
       <button on.click={@shows_sheet = true}><Icon name={icons.file_text}/>"Mode sheet"</button>
     </div>
     if @shows_handbook { <Handbook on.close={@shows_handbook = false}/> }
-    if @shows_sheet { <SheetDialog sheet={Sheet(desk.mission, desk.draft)} label="Mode sheet" file_name="petrel-mode-{desk.year}.txt" is_failing={not desk.is_viable} on.close={@shows_sheet = false}/> }
+    if @shows_sheet {
+      <SheetDialog
+        sheet={Sheet(desk.mission, desk.draft)}
+        label="Mode sheet"
+        file_name="petrel-mode-{desk.year}.txt"
+        is_failing={not desk.is_viable}
+        on.close={@shows_sheet = false}
+      />
+    }
   </header>
 }
 

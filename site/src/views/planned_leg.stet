@@ -2,7 +2,9 @@
 import ../desk
 import ../rules/mission { Leg }
 import ../rules/review { LegFigures }
-import ../wording { describe_commands, describe_figures, describe_step, milliwatts, reserve_marks, years_in_use }
+import ../wording {
+  describe_commands, describe_figures, describe_step, milliwatts, reserve_marks, years_in_use,
+}
 import ./device_icons { DeviceIcons }
 
 pub view PlannedLeg(leg: Leg, figures: LegFigures?) {
