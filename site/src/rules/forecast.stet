@@ -94,10 +94,24 @@ pub fn tightest_device(mode: Mode, year: Year) -> (Device, Int) {
   margins.min_by(((_, margin)) => margin) else panic("the receiver is always running")
 }
 
+// Says that every fuel line and running device is at least this many millidegrees above its limit.
+pub spec fn has_warmth_to_spare(mode: Mode, year: Year, spare: Int) -> Bool {
+  (every line: FuelLine {
+    every bay in [Bay.tank, line.through, line.to] { temperature(mode, year, bay) >= 5_000 + spare }
+  })
+    and every device: Device {
+      if mode.is_on(device) and cold_limit(device) is some(limit) {
+        temperature(mode, year, device.bay) >= limit + spare
+      }
+    }
+}
+
 pub fn spare_power(mode: Mode, year: Year) -> Int { available_power(year) - mode.load() }
 
 // Returns how many millidegrees the tightest of the fuel lines and running devices has to spare.
 pub fn spare_warmth(mode: Mode, year: Year) -> Int {
+  claim has_warmth_to_spare(mode, year, result) and not has_warmth_to_spare(mode, year, result + 1)
+
   var least = tightest_device(mode, year).1
   for line in FuelLine.all { least = min(least, line_margin(mode, year, line)) }
   least
@@ -163,4 +177,20 @@ pub proof fn never_recovers(mode: Mode, earlier: Year, later: Year) {
   } by {
     bays_cool_with_age(mode, earlier, later, bay)
   }
+}
+
+pub proof fn less_to_spare_with_age(mode: Mode, earlier: Year, later: Year) {
+  require earlier <= later
+  claim spare_power(mode, later) <= spare_power(mode, earlier)
+  claim spare_warmth(mode, later) <= spare_warmth(mode, earlier)
+
+  prove every bay: Bay {
+    temperature(mode, later, bay) <= temperature(mode, earlier, bay)
+  } by {
+    bays_cool_with_age(mode, earlier, later, bay)
+  }
+}
+
+pub proof fn viable_with_nothing_to_spare(mode: Mode, year: Year) {
+  claim is_viable(mode, year) == (spare_power(mode, year) >= 0 and spare_warmth(mode, year) >= 0)
 }

@@ -73,6 +73,12 @@ pub fn Mission.order_to(self, mode: Mode) -> Order {
     every other: Order { not other.leads(@present, mode, available_power(@year())) }
   }
 
+  // A viable one gets the order that a plan would list for it.
+  claim if is_viable(mode, @year())
+      and find_order(@present, mode, available_power(@year())) returns order {
+    succeeds and result == order
+  }
+
   // Too little power is the more exact reason, so it comes first.
   order = find_order(@present, mode, available_power(@year()))
   if not is_viable(mode, @year()) { fail Obstacle.not_viable }
@@ -94,6 +100,7 @@ pub fn Mission.switch_to(edit self, mode: Mode) -> Order {
 
   // A viable mode is only refused if there's no order of switching that reaches it.
   claim succeeds == (is_viable(mode, @year()) and (old self).order_to(mode) succeeds)
+  claim if succeeds { result == (old self).order_to(mode) }
 
   order = @order_to(mode)
   @present = mode

@@ -77,8 +77,22 @@ pub fn Mode.load(self) -> Int {
 }
 
 pub fn every_mode() -> List<Mode> {
+  claim every mode: Mode { result.has(mode) }
+
   var modes = [Mode.of([])] + devices_with_role(:transmitter).map(radio => Mode.of([radio]))
-  for device in Device.all {
+  for place, device in Device.all {
+    invariant every mode: Mode {
+      modes.has(mode) or any later in Device.all[place..] {
+        later.role is :instrument | :heater and mode.is_on(later)
+      }
+    }
+
+    prove every mode: Mode {
+      if device.role is :instrument | :heater and mode.is_on(device) {
+        mode.with_off(device).with_on(device) == mode
+      }
+    }
+
     if device.role is :instrument | :heater { modes += modes.map(mode => mode.with_on(device)) }
   }
 

@@ -57,7 +57,18 @@ pub fn Plan.remove(edit self, year: Year) {
   @changes.retain(change => change.year != year)
 }
 
-pub fn Plan.with_changes(self, changes: List<Change>) -> Plan { Plan { ..self, changes } }
+pub spec fn are_in_order(changes: [Change], end: Year) -> Bool {
+  every later, change in changes {
+    change.year <= end and every earlier in 0..later { changes[earlier].year < change.year }
+  }
+}
+
+pub fn Plan.with_changes(self, changes: List<Change>) -> Plan {
+  proved require are_in_order(changes, @end)
+  claim result.changes == changes and result.end == @end and result.terms == @terms
+
+  Plan { ..self, changes }
+}
 
 // Gives the plan these years, and returns the changes that fall outside them, which it drops.
 pub fn Plan.set_years(edit self, present: Year, end: EndYear) -> List<Change> {
@@ -85,6 +96,19 @@ pub fn is_changed_in(changes: [Change], year: Year) -> Bool { changes.first()?.y
 // before it ends.
 pub fn Plan.legs(self, mission: Mission) -> List<Leg> {
   require @is_from(mission.year())
+
+  // There's a leg for each change, after one for the present mode unless that's changed this year.
+  spec extra = if is_changed_in(@changes, mission.year()) { 0 } else { 1 }
+  claim result.size == @changes.size + extra
+  claim if extra == 1 { result[0].mode == mission.present }
+  claim every i, change in @changes {
+    result[i + extra].first == change.year and result[i + extra].mode == change.mode
+  }
+
+  // They run from the present to the end year, with no gap.
+  claim result[0].first == mission.year() and result[result.size - 1].last == @end
+  claim every i in 1..result.size { result[i].first == result[i - 1].last }
+  claim every leg in result { leg.first <= leg.last }
 
   planned = List.filled_by(@changes.size, i => {
     Leg { first: @changes[i].year, last: stop_year(@changes, i + 1, @end), mode: @changes[i].mode }

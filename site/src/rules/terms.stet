@@ -1,8 +1,11 @@
 // What the team asks of a plan, besides that it holds.
 import json { Json }
 import ./craft { Device, Millidegrees }
-import ./forecast { spare_power, spare_warmth }
-import ./generator { Year }
+import ./forecast {
+  has_warmth_to_spare, is_viable, less_to_spare_with_age, spare_power, spare_warmth,
+  viable_with_nothing_to_spare,
+}
+import ./generator { Year, available_power }
 import ./mode { Mode }
 
 pub const max_power_reserve = 50_000
@@ -32,8 +35,27 @@ pub fn Terms.has_power(self, spare: Int) -> Bool { spare >= @power_reserve }
 
 pub fn Terms.has_warmth(self, spare: Millidegrees) -> Bool { spare >= @warmth_reserve * 1000 }
 
-// Says that a mode runs the instruments that are ticked, and keeps both reserves in this year.
+// Says that a mode is viable in this year, keeps both reserves and runs what's ticked.
+pub spec fn Terms.are_kept(self, mode: Mode, year: Year) -> Bool {
+  is_viable(mode, year)
+    and mode.load() + @power_reserve <= available_power(year)
+    and has_warmth_to_spare(mode, year, 1000 * @warmth_reserve)
+    and @ticked.is_within(mode)
+}
+
+pub proof fn kept_in_earlier_years(terms: Terms, mode: Mode, earlier: Year, later: Year) {
+  require earlier <= later
+  claim if terms.allows(mode, later) { terms.allows(mode, earlier) }
+
+  less_to_spare_with_age(mode, earlier, later)
+}
+
 pub fn Terms.allows(self, mode: Mode, year: Year) -> Bool {
+  claim result == @are_kept(mode, year)
+
+  prove has_warmth_to_spare(mode, year, 1000 * @warmth_reserve)
+    == (spare_warmth(mode, year) >= 1000 * @warmth_reserve)
+  proof viable_with_nothing_to_spare(mode, year)
   Device.all.all(device => mode.is_on(device) or not @ticked.is_on(device))
     and @has_power(spare_power(mode, year))
     and @has_warmth(spare_warmth(mode, year))
