@@ -19,10 +19,10 @@ import ./wording { describe_dropped }
 
 const step_time = 900ms
 
-// What's saved, and what Undo goes back through. A save that breaks a claim of its own or of its
+// What's saved, and what Undo goes back through. A save that breaks a rule of its own or of its
 // parts isn't read.
-type Saved { mission: Mission = Mission(), draft: Mode = inherited, plan: Plan = Plan() }
-  claim @plan.is_from(@mission.year())
+data Saved { mission: Mission = Mission(), draft: Mode = inherited, plan: Plan = Plan() }
+  where plan.is_from(mission.year())
 
 Saved is Json { is_saved = true }
 

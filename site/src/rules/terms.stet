@@ -19,7 +19,8 @@ pub type WarmthReserve = Int where 0 <= it <= max_warmth_reserve
 pub type ChangeCount = Int where 0 <= it <= max_changes
 
 // The ticked instruments are kept as the mode that runs just those.
-pub type Ticked = Mode where it.running().all(device => device.role is :vital | :instrument)
+pub type Ticked = Mode
+  where Device.all.all(device => device.role is :vital | :instrument or not it.is_on(device))
 
 // The reserves mark the legs of any plan. The rest only binds a suggestion.
 pub data Terms {
@@ -37,6 +38,8 @@ pub fn Terms.has_warmth(self, spare: Millidegrees) -> Bool { spare >= @warmth_re
 
 // Says that a mode is viable in this year, keeps both reserves and runs what's ticked.
 pub spec fn Terms.are_kept(self, mode: Mode, year: Year) -> Bool {
+  opaque
+
   is_viable(mode, year)
     and mode.load() + @power_reserve <= available_power(year)
     and has_warmth_to_spare(mode, year, 1000 * @warmth_reserve)
@@ -45,9 +48,10 @@ pub spec fn Terms.are_kept(self, mode: Mode, year: Year) -> Bool {
 
 pub proof fn kept_in_earlier_years(terms: Terms, mode: Mode, earlier: Year, later: Year) {
   require earlier <= later
-  claim if terms.allows(mode, later) { terms.allows(mode, earlier) }
+  claim if terms.are_kept(mode, later) { terms.are_kept(mode, earlier) }
 
   less_to_spare_with_age(mode, earlier, later)
+  prove terms.allows(mode, earlier) or not terms.allows(mode, later)
 }
 
 pub fn Terms.allows(self, mode: Mode, year: Year) -> Bool {
