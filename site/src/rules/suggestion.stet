@@ -193,7 +193,6 @@ fn best_courses(choices: Choices, end: EndYear) -> List<Course?> {
       one_more_change(joined[age], legs[age], onward, first_year + age, end, count, choices.terms)
     }
 
-    proof nothing_beats_stopping(end, count + 1, choices.terms)
     onward = joined
     onward[end - first_year] = Course {}
   }
@@ -209,6 +208,7 @@ fn best_joined(legs: [Course?], onward: [Course?]) -> Course? {
 
   var best: Course? = none
   for age in 0..year_count {
+    // It's the best of the pairs that meet before this year.
     invariant is_best_pair(best, legs, onward, age)
 
     (some(leg), some(rest)) = (legs[age], onward[age]) else continue

@@ -115,21 +115,7 @@ spec fn is_latest_end(latest: EndYear?, mission: Mission, terms: Terms) -> Bool 
     }
 }
 
-// A course is its first leg, and then a course from the year that this leg ends.
-proof fn first_leg_and_rest(changes: [Change], end: EndYear, terms: Terms) {
-  require not changes.is_empty() and changes[0].year != end
-
-  spec next = stop_year(changes, 1, end)
-  claim is_course(changes, changes[0].year, end, terms)
-    == (changes[0].year < next
-      and terms.are_kept(changes[0].mode, next)
-      and is_course(changes[1..], next, end, terms))
-}
-
-proof fn nothing_beats_stopping(end: EndYear, most: Size, terms: Terms) {
-  claim is_best(Course {}, end, end, most, terms)
-}
-
+// Any course is a leg and then a course with one change fewer, and neither part can beat the best.
 proof fn one_more_change(
   found: Course?,
   legs: [Course?],
@@ -145,28 +131,13 @@ proof fn one_more_change(
   require is_best_pair(found, legs, onward, year_count)
   claim is_best(found, first, end, most + 1, terms)
 
-  prove every age in 0..year_count {
-    if found is some(course) and is_pair(course, legs[age], onward[age]) {
-      is_course(course.changes, first, end, terms)
-        and course.changes.size <= most + 1
-        and course.bits == bits_planned(course.changes, end)
-    }
-  } by {
-    if found is some(course) and onward[age] is some(rest) {
-      prove course.changes[1..] == rest.changes
-      first_leg_and_rest(course.changes, end, terms)
-    }
-  }
-
   prove every other: List<Change> {
     if is_course(other, first, end, terms) and other.size <= most + 1 {
       is_no_worse(found, bits_planned(other, end), other.size)
     }
   } by {
-    first_leg_and_rest(other, end, terms)
     next = stop_year(other, 1, end)
     prove is_no_worse(onward[next - first_year], bits_planned(other[1..], end), other.size - 1)
-    prove is_no_worse(legs[next - first_year], bits_between(other[0].mode, first, next), 1)
   }
 }
 
@@ -190,6 +161,7 @@ proof fn fits_at_each_stop(mission: Mission, changes: [Change], end: EndYear, te
   }
 }
 
+// A plan either changes the mode at once, or stays in it until some later year.
 proof fn best_from_the_present(
   found: Course?,
   changing_later: Course?,
@@ -213,9 +185,6 @@ proof fn best_from_the_present(
     }
   } by {
     fits_at_each_stop(mission, other, end, terms)
-    age = stop_year(other, 0, end) - first_year
-    prove is_no_worse(onward[age], bits_planned(other, end), other.size)
-    prove is_stay(staying[age], mission, first_year + age, terms)
   }
 }
 
