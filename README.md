@@ -38,8 +38,9 @@ clears it. Planning never changes the probe.
   The first is the present mode, unless that's changed this year. A change to the mode that's
   already running is still a leg, with no commands.
 - **A plan holds** if every mode is viable while it's in use. Its total is what "Sent so far" will
-  read in the end year. A broken plan names the first year that fails and each fault in it, and
-  has no total, and no commands or figures from the leg that fails on.
+  read in the end year. A broken plan names the first year that fails and each fault in it, of
+  both modes if there's a change that year. It has no total, and no commands or figures from the leg
+  that fails on.
 - **Reserves** of power (0 to 50,000 mW) and warmth (0° to 20°) mark each leg that has less to spare.
   They don't apply to surges, and never change viability, lifetimes or the score.
 - **Suggest** replaces the changes with the plan of greatest total that holds and keeps the reserves,
@@ -97,6 +98,19 @@ These are proved, for every mode and year:
 - Start over doesn't replace the flight until a question is answered with a yes. This proof relies
   on Stet's experimental model of a page.
 
+These are proved for every plan:
+
+- A plan holds just when every mode is viable while it's in use, so **no plan holds that leaves a
+  fuel line too cold.** A broken one names the first year that fails, and has no total, and no
+  figures or commands from that leg on. What a leg has to spare is the least in any of its years.
+- **No planned command exceeds its own year's power or switches off the receiver.**
+- **A step of a plan that holds is never refused,** and sends just the commands that were listed.
+  What's left still holds, with the same commands and total, and after the last step that total is
+  "Sent so far".
+- **A suggestion holds and keeps all that was asked of it.** No plan that does, of any of the 8,192
+  modes, sends more, or as much in fewer changes. If it says that none fits, none does, and the end
+  year that it names is the latest for which one would.
+
 The proofs stop at the probe's figures, and at the edge of the screen. They take as given the tables
 in craft.stet, the generator's curves, and the sums that define a mode's load, its data in a year,
 and the heat that a bay gains and loses. Most say nothing of a call that panics, though working out
@@ -104,7 +118,8 @@ a temperature or the data sent is proved not to. These are only tested:
 
 - Those figures and sums. A plain model with its own copy of them has to agree on when and why each
   of the 8,192 modes fails, and each device's figures are read back from the handbook.
-- That every viable mode can be started from nothing, which is tried for all of them.
+- That every viable mode can be started from nothing, which is tried for all of them. Checking a
+  plan relies on this, and would panic at a viable mode that no order reaches.
 - The trade-offs and the best heaters, which are compared with every mode.
 - The data rates, and that the log's legs add up to the total.
 - **That flying a mode to its last good year adds just the data that its sheet promised.** The sheet
@@ -112,8 +127,14 @@ a temperature or the data sent is proved not to. These are only tested:
 - The score. From 2072 on, the best flight among all the modes has to score 100%.
 - What the page shows, the rest of the mode sheet, saving and undo. That includes the year that
   Start over names, and that no button but Undo and Redo takes years from a flight without asking.
-- That the printed sheet has every line of the one on screen, and no buttons or cutaway. The tests
+- What the Plan tab, the plan sheet and its file show, including the faults, the reserves' marks and
+  the notices, and that planning leaves the probe alone. That a plan is never in the past is
+  checked each time that it's saved or loaded.
+- That a printed sheet has every line of the one on screen, and no buttons or cutaway. The tests
   use Chromium's print styles, and don't see where it breaks the pages.
+
+Suggest's two seconds were only measured, by hand. Its largest search took 0.2 to 0.3 seconds in
+Chromium, and 1.9 with the processor slowed six times.
 
 A saved flight is checked against the rules each time that it's loaded, and isn't read if it breaks
 one. The page then says so, and starts a new one.
@@ -138,9 +159,12 @@ one. The page then says so, and starts a new one.
 ## The code
 
 site/src/rules has the rules, with no vars or views. There, balance.stet states the heat balance and
-solves it exactly, and model.tests has the plain model. site/src/desk.stet holds the page's state,
+solves it exactly, and model.tests has the plain model. A plan is checked in review.stet, flown in
+following.stet and found in suggestion.stet, whose tests have a plain model of their own.
+site/src/desk.stet holds the page's state,
 and site/src/views draws it.
 
 It uses Stet's look, tabs, dialog, toasts, tooltips, shortcuts, icons, data_table and undo. It
 leaves out extra/sortable, since the order of switching is worked out and not dragged. That order
-and the trade-offs are lists and not data tables, since each row is a step or a single button.
+and the trade-offs are lists and not data tables, since each row is a step or a single button. So
+are the plan's legs, each of which holds its own list of commands.

@@ -131,6 +131,9 @@ fn figures_of(leg: Leg, before: Mode) -> LegFigures {
     and result.order == order
   claim result.order.start == before and result.order.available == available_power(leg.first)
   claim result.order.end().is_within(leg.mode) and leg.mode.is_within(result.order.end())
+  claim result.bits == bits_between(leg.mode, leg.first, leg.last)
+  claim result.spare_power == spare_power(leg.mode, leg.last)
+    and result.spare_warmth == spare_warmth(leg.mode, leg.last)
   claim every year in leg.first..=leg.last {
     result.spare_power <= spare_power(leg.mode, year)
       and result.spare_warmth <= spare_warmth(leg.mode, year)
