@@ -161,8 +161,7 @@ one. The page then says so, and starts a new one.
 site/src/rules has the rules, with no vars or views. There, balance.stet states the heat balance and
 solves it exactly, and model.tests has the plain model. A plan is checked in review.stet, flown in
 following.stet and found in suggestion.stet, whose tests have a plain model of their own.
-site/src/desk.stet holds the page's state,
-and site/src/views draws it.
+site/src/desk.stet holds the page's state, and site/src/views draws it.
 
 It uses Stet's look, tabs, dialog, toasts, tooltips, shortcuts, icons, data_table and undo. It
 leaves out extra/sortable, since the order of switching is worked out and not dragged. That order
