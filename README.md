@@ -9,7 +9,8 @@ This page shows how many years each arrangement can last, and what gives out fir
 - **Outlook** charts power, warmth and data. **Trade-offs** has the best modes for each lifetime, with
   the rate that each sends this year.
 - **Switching order** lists the commands from the present mode, and **Mode sheet** gives the whole
-  mode to print or download. For a draft that isn't viable, both say why there's no order.
+  mode to print or download, with a back-out. For a draft that isn't viable, both say why there's no
+  order.
 - **Send** the draft to the probe, **fly on** until it's about to fail, and find a leaner one. The
   **Log** scores your finished years against a perfect flight to the same year.
 - **Plan** the rest of the mission before you fly it, by hand or with **Suggest**, and follow it with
@@ -24,6 +25,26 @@ the flight has reached. If another tab changes the year while it asks, the quest
     stet test
 
 It's written in Stet, whose pages are experimental. It has only been tried in Chromium.
+
+## A question for the owner
+
+**Is it right that a back-out doesn't retrace its order when that would take too much power?** From a
+new flight, switch off the camera. Just switching it on again would take 133,100 mW with its surge,
+and the generator gives 132,400. No step may exceed the available power, so that back-out pauses the
+keel heater, switches on the camera and resumes the heater.
+
+## Back-outs
+
+A back-out lists the commands that undo an order of switching, on the same year's power. It's under
+the order on the mode sheet, and under each change's commands on the plan sheet, on the screen, in
+print and in the file. It can't be sent, and the tabs don't show it. Where there are no commands,
+there's no back-out.
+
+- **It retraces the order.** Each device that differs between the two modes is put back, the last
+  one switched first. A device that was only paused is left alone.
+- **If a step of that would exceed the available power,** the back-out is the order of switching that
+  the page would give for the way back, and the sheet says so. That starts the largest surges first,
+  and may pause devices.
 
 ## Planning
 
@@ -48,11 +69,13 @@ clears it. Planning never changes the probe.
   and for each leg the mode that takes the least power. If none fits, it changes nothing, and names
   the latest end year that would.
 - **Next step** flies to the next change's year, sends it and takes it off the plan, or with none
-  left flies to the end year. The draft becomes the probe's mode.
+  left flies to the end year. The draft becomes the probe's mode. The words beside it give the year
+  and the number of commands, or say that the plan is broken or finished.
 - **Flying by hand** takes the end year along if it passes it. A change that falls outside the
   plan's years is dropped, with a notice.
 - **A bad number** is refused with a message, and the old one stays. 2,000 may have its comma.
-- **Plan sheet** gives all of this, with devices by name, to print or download.
+- **Plan sheet** gives all of this, with devices by name, to print or download. A reserve's mark is
+  bold and boxed, with a warning sign, and in the file it's between `!!!` and `!!!`.
 
 In Trade-offs, the Log and the plan, each heater's icon has its initial beside it.
 
