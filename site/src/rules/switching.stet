@@ -1,5 +1,5 @@
 // Finds an order of switching that takes the probe from one mode to another, one switch at a time,
-// without ever asking for more power than there is.
+// without ever asking for more power than there is, and the back-out that undoes it.
 import ./craft { Device }
 import ./mode { Mode, are_rivals, no_more_devices_draw_no_more }
 
@@ -108,6 +108,63 @@ pub fn find_order(from: Mode, to: Mode, available: Int) -> Order {
   }
 
   order
+}
+
+// The way back from an order. It retraces that order, unless there's too little power to.
+pub data BackOut { order: Order, is_retraced: Bool }
+
+pub fn Order.back_out(self) -> BackOut {
+  // It undoes the order exactly. As it's an Order itself, no step of it exceeds the same power.
+  claim if succeeds {
+    result.order.start == @end()
+      and result.order.end() == @start
+      and result.order.available == @available
+  }
+
+  claim if @retraced_steps().all(step => step.demand() <= @available) {
+    succeeds and result.is_retraced and result.order.steps == @retraced_steps()
+  } else {
+    fails or not result.is_retraced
+  }
+
+  // It only gives up if there's no way back at all.
+  claim if fails {
+    every other: Order { not other.leads(@end(), @start, @available) }
+  }
+
+  steps = @retraced_steps()
+  if steps.all(step => step.demand() <= @available) {
+    order = Order { start: @end(), available: @available, steps }
+    return BackOut { order, is_retraced: true }
+  }
+
+  // Retracing starts the largest surge last, when there's least room for it.
+  BackOut { order: find_order(@end(), @start, @available), is_retraced: false }
+}
+
+// Puts back each device that differs between the order's ends, the last one switched first. It
+// takes no account of power.
+fn Order.retraced_steps(self) -> List<Step> {
+  claim result.map(step => step.device)
+    == @steps
+      .map(step => step.device)
+      .filter(device => @start.is_on(device) != @end().is_on(device))
+      .reversed()
+  claim every i, step in result {
+    differ_only_in(step.device, if i == 0 { @end() } else { result[i - 1].after }, step.after)
+  }
+
+  claim (result.last()?.after else @end()) == @start
+
+  var steps = List<Step>(), mode = @end()
+  for step in reverse @steps {
+    device = step.device
+    if @start.is_on(device) == @end().is_on(device) { continue }
+    mode = if step.is_start() { mode.with_off(device) } else { mode.with_on(device) }
+    steps.push(Step { device, after: mode })
+  }
+
+  steps
 }
 
 pub spec fn Order.leads(self, from: Mode, to: Mode, available: Int) -> Bool {

@@ -67,3 +67,62 @@ test "an order is found whenever any exists" (
 
   expect order.end() == to
 }
+
+test "a back-out puts back the last device first, and leaves out one that was only paused" {
+  from = Mode.of([:tank_heater, :magnetometer])
+  order = find_order(from, Mode.of([:tank_heater, :camera]), 69_089)
+  expect commands(order)
+    == ["-magnetometer 52250", "-tank_heater 45850", "+camera 62690", "+tank_heater 63490"]
+  expect commands(order.back_out().order) == ["-camera 52250", "+magnetometer 55920"]
+}
+
+test "a back-out stops retracing only if a surge is a milliwatt too large" {
+  (from, to) = (Mode.of([:camera, :dust_counter]), Mode.of([]))
+  roomy = find_order(from, to, 66_870).back_out()
+  expect roomy.is_retraced and commands(roomy.order) == ["+dust_counter 51230", "+camera 66870"]
+  tight = find_order(from, to, 66_869).back_out()
+  expect not tight.is_retraced and commands(tight.order) == ["+camera 62690", "+dust_counter 62470"]
+}
+
+test "there's no back-out to a mode that can't be started" {
+  expect find_order(Mode.of([:camera]), Mode.of([]), 62_689).back_out() fails Obstacle.surge(
+    :camera
+  )
+}
+
+// Follows the ticket's words, keeping its own count of the load. Returns none if a step won't fit.
+fn plain_retracing(order: Order) -> List<Text>? {
+  var load = order.end().load(), lines = List<Text>()
+  differing = Device.all.filter(device => order.start.is_on(device) != order.end().is_on(device))
+  switched = order.steps.map(step => step.device)
+  for device in reverse differing.sorted_by(it => switched.find(it) else panic("it never moved")) {
+    if order.start.is_on(device) {
+      load += device.draw
+      if load + device.surge > order.available { return none }
+      lines.push("+{device.name} {load + device.surge}")
+    } else {
+      load -= device.draw
+      lines.push("-{device.name} {load}")
+    }
+  }
+
+  lines
+}
+
+test "a back-out retraces its order whenever that fits, and otherwise still finds any way back" (
+  before: List<Device>,
+  after: List<Device>,
+  spare: Spare,
+) {
+  (from, to) = (Mode.of(before), Mode.of(after))
+  available = max(from.load(), to.load()) + spare
+  order = find_order(from, to, available) catch _ { return }
+  back = order.back_out() catch _ {
+    expect not is_reachable(to, from, available)
+    return
+  }
+
+  expect plain_retracing(order) == if back.is_retraced { some(commands(back.order)) } else { none }
+  expect back.order.start == to and back.order.end() == from
+  expect back.order.steps.all(step => step.demand() <= available)
+}

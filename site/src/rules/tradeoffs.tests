@@ -84,6 +84,20 @@ test "every viable mode can be started from nothing, even in its last year" {
   }
 }
 
+test "the order to every viable draft has a back-out, even with least power to spare" {
+  set_time_limit(120s)
+  var mission = Mission(), retraced = 0, rerouted = 0
+  mission.fly_to(each(2071, 2073))
+  for mode in all_modes().filter(it => is_viable(it, mission.year())) {
+    back = mission.order_to(mode).back_out()
+    expect back.order.start == mode and back.order.end() == inherited
+    expect back.order.steps.all(step => step.demand() <= available_power(mission.year()))
+    if back.is_retraced { retraced += 1 } else { rerouted += 1 }
+  }
+
+  expect retraced > 0 and rerouted > 0
+}
+
 test "a flight that takes the best offer each year sends the most that's possible" {
   var mission = Mission()
   for year in first_year..=last_possible_year {
