@@ -17,13 +17,15 @@ import ./wording {
 pub data Row { cells: List<Text> }
 pub Row is fields.Fields
 
-// A section's lines come before its rows. One that has no rows shows its note.
+// A section's lines come before its rows, and its subsections after. One that has no rows shows its
+// note.
 pub data Section {
   key title: Text,
   lines: List<Text> = [],
   headings: List<Text>,
   rows: List<Row>,
   note: Text = "",
+  subsections: List<Section> = [],
 }
 
 pub data Sheet { title: Text, verdict: Text, faults: List<Text>, sections: List<Section> }
@@ -36,8 +38,10 @@ pub fn Sheet.new(mission: Mission, mode: Mode) -> Sheet {
     result.verdict == "Not viable."
   }
 
-  // Its last section lists no command for a mode that isn't.
+  // Its last section lists no command for a mode that isn't, and has no back-out.
   claim is_viable(mode, mission.year()) or result.sections[result.sections.size - 1].rows.is_empty()
+  claim is_viable(mode, mission.year())
+    or result.sections[result.sections.size - 1].subsections.is_empty()
 
   year = mission.year()
   failure = first_failure(mode, year)
@@ -115,7 +119,26 @@ fn commands(mission: Mission, mode: Mode) -> Section {
     return Section { ..blank, note: describe_obstacle(obstacle) }
   }
 
-  Section { ..blank, rows: step_rows(order), note: "The probe is already in this mode." }
+  Section {
+    ..blank,
+    rows: step_rows(order),
+    note: "The probe is already in this mode.",
+    subsections: back_out_sections(order, "Back-out", "the present mode", mission.year()),
+  }
+}
+
+// Returns one section, or none for an order that has no commands.
+pub fn back_out_sections(order: Order, title: Str, goal: Str, year: Year) -> List<Section> {
+  if order.steps.is_empty() { return [] }
+
+  // The order starts from a mode that's viable in its year.
+  back = order.back_out() catch _ { panic("every viable mode can be started, even from nothing") }
+  var lines: List<Text> = ["To go back to {goal} in {year}, if something misbehaves."]
+  if not back.is_retraced {
+    lines.push("Retracing the order would take more power than there is, so this goes another way.")
+  }
+
+  [Section { title, lines, headings: step_headings, rows: step_rows(back.order) }]
 }
 
 pub const step_headings: List<Text> = ["Step", "Demand", "Spare"]
@@ -144,7 +167,7 @@ fn by_year(name: Str, years: [Year], figure: fn(Year) -> Text) -> Row {
 // Lays the sheet out as plain text, in columns.
 pub fn Sheet.text(self) -> Text {
   var lines = [@title.upper_ascii(), "", @verdict] + @faults
-  for section in @sections {
+  for section in @sections.flat_map(it => [it] + it.subsections) {
     lines += ["", section.title.upper_ascii()] + section.lines
     if section.rows.is_empty() {
       lines.push(section.note)

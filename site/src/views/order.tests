@@ -14,7 +14,10 @@ fn listings(tab: BrowserTab) -> List<List<Text>> {
   file = tab.downloads().last() else panic("expected a download")
   lines = file.text().lines().map(line => line.words().list().join(" "))
   heading = lines.find("ORDER OF SWITCHING") else panic("expected the order's heading")
-  [in_tab, on_sheet, lines[heading + 1..].filter(line => line != "Step Demand Spare")]
+  framing: List<Text> = ["", "Step Demand Spare", "BACK-OUT"]
+  in_file =
+    lines[heading + 1..].filter(it => not framing.has(it) and not it.starts_with("To go back"))
+  [in_tab, on_sheet, in_file]
 }
 
 test "the order frees power before it spends any" {
@@ -67,8 +70,12 @@ test "a draft that would freeze a line has no commands in the tab, on the sheet 
   expect listings(tab) == [none_listed, none_listed, none_listed]
 
   tab.click("Keel heater")
-  row: List<Text> = ["1. Switch off the dust counter 123,320 mW 9,080 mW"]
-  expect listings(tab) == [["Switch off the dust counter", "123,320 mW"], row, row]
+  there_and_back: List<Text> = [
+    "1. Switch off the dust counter 123,320 mW 9,080 mW",
+    "1. Switch on the dust counter 128,700 mW 3,700 mW",
+  ]
+  expect listings(tab)
+    == [["Switch off the dust counter", "123,320 mW"], there_and_back, there_and_back]
 }
 
 test "whatever is drafted, sent or undone, commands are listed just for a viable draft" {

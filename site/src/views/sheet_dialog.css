@@ -2,7 +2,7 @@
 
 header { display: flex; flex-wrap: wrap; align-items: center; justify-content: space-between; gap: 0.5rem }
 h2 { margin: 0; font-size: 1.4rem }
-h3 { margin: 0 0 0.3rem; font-size: 0.8rem; letter-spacing: 0.08em; text-transform: uppercase }
+h3, h4 { margin: 0 0 0.3rem; font-size: 0.8rem; letter-spacing: 0.08em; text-transform: uppercase }
 .tools { display: flex; gap: 0.4rem }
 
 .finding { margin: 0.8rem 0; padding: 0.5rem 0.9rem; border-inline-start: 4px solid #1d8a53; background: #1d8a5314 }
@@ -11,6 +11,7 @@ h3 { margin: 0 0 0.3rem; font-size: 0.8rem; letter-spacing: 0.08em; text-transfo
 
 .sections { display: grid; grid-template-columns: repeat(auto-fit, minmax(min(24rem, 100%), 1fr)); gap: 1rem 2rem }
 section { min-width: 0; break-inside: avoid }
+.subsection { margin-top: 0.8rem; padding-inline-start: 0.7rem; border-inline-start: 3px double }
 .line { margin: 0 0 0.3rem; font-size: 0.9rem }
 
 @media print { .tools { display: none } }

@@ -2,7 +2,7 @@
 import browser
 import icons { Icon }
 import widgets/dialog
-import ../sheet { Sheet }
+import ../sheet { Section, Sheet }
 import ./figures { Figures }
 
 pub view SheetDialog(sheet: Sheet, label: Str, file_name: Str, is_failing: Bool, on.close) {
@@ -25,10 +25,20 @@ pub view SheetDialog(sheet: Sheet, label: Str, file_name: Str, is_failing: Bool,
       for section in sheet.sections {
         <section>
           <h3>{section.title}</h3>
-          for i, line in section.lines key i { <p class="line">{line}</p> }
-          <Figures section={section}/>
+          <Contents section={section}/>
+          for subsection in section.subsections {
+            <section class="subsection">
+              <h4>{subsection.title}</h4>
+              <Contents section={subsection}/>
+            </section>
+          }
         </section>
       }
     </div>
   </dialog.Dialog>
+}
+
+view Contents(section: Section) {
+  for i, line in section.lines key i { <p class="line">{line}</p> }
+  <Figures section={section}/>
 }

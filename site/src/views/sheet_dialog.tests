@@ -3,7 +3,18 @@ import test_tabs { BrowserTab, css, open_tab }
 with test_tabs
 
 fn rows(tab: BrowserTab, section: Int) -> List<Text> {
-  tab.texts(css(".sections > section:nth-child({section}) tbody tr:has(td + td)"))
+  own = ".sections > section:nth-child({section}) > :not(.subsection)"
+  tab.texts(css("{own} tbody tr:has(td + td)"))
+}
+
+// Returns each line of the back-out, once it's seen that the file ends with the same ones.
+fn back_out(tab: BrowserTab) -> List<Text> {
+  shown = tab.texts(css(".subsection :is(h4, p, tr)")).filter(line => not line.is_empty())
+  tab.click("Download")
+  file = tab.downloads().last() else panic("expected a download")
+  lines = file.text().lines().map(line => line.words().list().join(" ").lower_ascii())
+  expect lines[(lines.find("back-out") else lines.size)..] == shown.map(line => line.lower_ascii())
+  shown
 }
 
 test "the sheet gives the draft's switches, figures and order" {
@@ -133,7 +144,7 @@ test "any sheet is printed whole, and nothing else is" {
   tab.click("Trade-offs")
   tab.click(each("Tank heater", "Mid-rate radio", "22 years at 0 bit/s"))
   tab.click("Mode sheet")
-  words = css(".sheet :is(h2, h3, p, tr)")
+  words = css(".sheet :is(h2, h3, h4, p, tr)")
   on_screen = tab.texts(words)
   expect on_screen.size > 40
 
@@ -146,4 +157,87 @@ test "any sheet is printed whole, and nothing else is" {
   paper = tab.bounding_box(css(".sheet"))
   expect tab.bounding_boxes(words).all(box => box.y + box.height <= paper.y + paper.height)
   expect not tab.overflows_horizontally(css(".sheet"))
+}
+
+test "a draft's sheet has a back-out, which the tab doesn't, and it goes with the draft" {
+  tab = open_tab("/")
+  tab.click("Dust counter")
+  tab.click("Switching order")
+  expect not tab.screen().contains("Switch on the dust counter")
+  tab.click("Mode sheet")
+  expect back_out(tab) == [
+    "Back-out",
+    "To go back to the present mode in 2071, if something misbehaves.",
+    "Step Demand Spare",
+    "1. Switch on the dust counter 128,700 mW 3,700 mW",
+  ]
+  expect tab.texts(css(".sheet button")) == ["Download", "Print", "Close"]
+  tab.click("Close")
+  tab.click("Discard")
+  tab.click("Mode sheet")
+  expect back_out(tab) == []
+}
+
+test "an offer's back-out is the same on the screen, in the file and in print" {
+  tab = open_tab("/")
+  tab.click("Trade-offs")
+  tab.click("8 years at 1,190 bit/s")
+  tab.click("Mode sheet")
+  expect rows(tab, 4) == [
+    "1. Switch off the ray telescope 122,080 mW 10,320 mW",
+    "2. Switch off the port heater 118,480 mW 13,920 mW",
+  ]
+  commands: List<Text> = [
+    "1. Switch on the port heater 122,080 mW 10,320 mW",
+    "2. Switch on the ray telescope 129,400 mW 3,000 mW",
+  ]
+  expect back_out(tab)[3..] == commands
+  tab.set_printing(true)
+  expect tab.texts(css(".subsection tbody tr:has(td + td)")) == commands
+}
+
+test "a back-out begins with the last device that was switched" {
+  tab = open_tab("/")
+  for heater in ["Port heater", "Keel heater", "Starboard heater"] { tab.click(heater) }
+  tab.click("Mode sheet")
+  expect back_out(tab)[3..] == [
+    "1. Switch off the starboard heater 119,500 mW 12,900 mW",
+    "2. Switch on the keel heater 123,900 mW 8,500 mW",
+    "3. Switch on the port heater 127,500 mW 4,900 mW",
+  ]
+}
+
+test "a draft with a cold line has neither an order nor a back-out" {
+  tab = open_tab("/")
+  for instrument in ["Camera", "Spectrometer", "Plasma probe"] { tab.click(instrument) }
+  tab.click("Mode sheet")
+  expect tab.has_text(css(".finding"), "The starboard line is at")
+  expect rows(tab, 4) == [] and back_out(tab) == []
+  expect not tab.downloads()[0].text().contains("Switch o")
+}
+
+// Switching the camera straight back on would take 133,100 mW of 132,400.
+test "a back-out that can't retrace its order within the power goes another way, and says so" {
+  tab = open_tab("/")
+  tab.click("Camera")
+  tab.click("Mode sheet")
+  expect back_out(tab)[2..] == [
+    "Retracing the order would take more power than there is, so this goes another way.",
+    "Step Demand Spare",
+    "1. Pause the keel heater 111,860 mW 20,540 mW",
+    "2. Switch on the camera 128,700 mW 3,700 mW",
+    "3. Resume the keel heater 127,500 mW 4,900 mW",
+  ]
+}
+
+test "a later back-out is on that year's power" {
+  tab = open_tab("/")
+  tab.click("Fly a year")
+  tab.click("Dust counter")
+  tab.click("Mode sheet")
+  expect back_out(tab)[1..] == [
+    "To go back to the present mode in 2072, if something misbehaves.",
+    "Step Demand Spare",
+    "1. Switch on the dust counter 128,700 mW 1,659 mW",
+  ]
 }
