@@ -1,9 +1,10 @@
-// The plan sheet, which says in words all that the Plan tab shows.
+// The plan sheet, which says in words all that the Plan tab shows, and gives each change a
+// back-out.
 import ./rules/craft { Device }
 import ./rules/mission { Leg, Mission }
 import ./rules/plan { Plan }
 import ./rules/review { LegFigures, review }
-import ./sheet { Row, Section, Sheet, step_headings, step_rows }
+import ./sheet { Row, Section, Sheet, back_out_sections, step_headings, step_rows }
 import ./wording {
   describe_commands, describe_faults, describe_figures, describe_finding, gigabits, milliwatts,
   reserve_marks, years_in_use,
@@ -55,6 +56,8 @@ fn leg_section(leg: Leg, figures: read LegFigures?, plan: Plan) -> Section {
   section.rows = step_rows(found.order)
   section.note = describe_commands(found.order, leg.first)
   if not section.rows.is_empty() { section.lines.push(section.note) }
+  title = "Back-out of the {leg.first} change"
+  section.subsections = back_out_sections(found.order, title, "the previous mode", leg.first)
   section
 }
 

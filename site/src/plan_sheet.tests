@@ -1,9 +1,11 @@
 import test_tabs { BrowserTab, css }
-import ./views/planning { enter, open_plan, open_two_changes, power_field, steps, warmth_field }
+import ./views/planning {
+  add_draft, enter, open_plan, open_two_changes, power_field, steps, warmth_field,
+}
 
 with test_tabs
 
-const words = css(".sheet :is(h2, h3, p, tr)")
+const words = css(".sheet :is(h2, h3, h4, p, tr)")
 
 // Returns the lines of the sheet, once it's seen that its file has the same ones.
 fn read_sheet(tab: BrowserTab) -> List<Text> {
@@ -46,6 +48,12 @@ test "the sheet and its file give the terms, and each leg's devices, figures and
     "Step Demand Spare",
     "1. Switch off the ray telescope 122,080 mW 6,256 mW",
     "2. Switch off the port heater 118,480 mW 9,856 mW",
+    "Back-out of the 2073 change",
+    "To go back to the previous mode in 2073, if something misbehaves.",
+    "Retracing the order would take more power than there is, so this goes another way.",
+    "Step Demand Spare",
+    "1. Switch on the ray telescope 125,800 mW 2,536 mW",
+    "2. Switch on the port heater 127,500 mW 836 mW",
     "2078–2086",
     "Running: Command receiver, Flight computer, Mid-rate radio, Camera, Plasma probe, Ray telescope, Dust counter, Port heater, Starboard heater.",
     "Sends 172.1 Gbit, with 375 mW and 0.0° to spare.",
@@ -60,6 +68,18 @@ test "the sheet and its file give the terms, and each leg's devices, figures and
     "6. Switch on the ray telescope 94,800 mW 23,691 mW",
     "7. Switch on the port heater 96,500 mW 21,991 mW",
     "8. Switch on the starboard heater 103,300 mW 15,191 mW",
+    "Back-out of the 2078 change",
+    "To go back to the previous mode in 2078, if something misbehaves.",
+    "Retracing the order would take more power than there is, so this goes another way.",
+    "Step Demand Spare",
+    "1. Switch off the mid-rate radio 84,400 mW 34,091 mW",
+    "2. Switch off the ray telescope 78,980 mW 39,511 mW",
+    "3. Switch off the port heater 75,380 mW 43,111 mW",
+    "4. Switch off the starboard heater 68,580 mW 49,911 mW",
+    "5. Switch on the high-rate radio 111,780 mW 6,711 mW",
+    "6. Switch on the spectrometer 115,810 mW 2,681 mW",
+    "7. Switch on the magnetometer 114,680 mW 3,811 mW",
+    "8. Switch on the keel heater 118,480 mW 11 mW",
   ]
 }
 
@@ -74,7 +94,61 @@ test "a broken plan's sheet and file have no total, and no commands from the leg
 test "a sheet keeps the commands that come before the leg that fails" {
   lines = read_sheet(open_two_changes(end: 2087))
   expect lines[1] == "Broken in 2087."
-  expect lines.count(line => line.contains("Switch ")) == 2
+  expect lines.filter(line => line.contains("Switch ") or line.starts_with("Back-out")) == [
+    "1. Switch off the ray telescope 122,080 mW 6,256 mW",
+    "2. Switch off the port heater 118,480 mW 9,856 mW",
+    "Back-out of the 2073 change",
+    "1. Switch on the ray telescope 125,800 mW 2,536 mW",
+    "2. Switch on the port heater 127,500 mW 836 mW",
+  ]
+}
+
+// Returns the title and commands of a leg's back-out. The terms come before the first leg.
+fn back_out(tab: BrowserTab, leg: Int) -> List<Text> {
+  part = ".sections > section:nth-child({leg + 2}) .subsection"
+  tab.texts(css("{part} :is(h4, tbody tr:has(td + td))"))
+}
+
+test "each change has a back-out to the mode before it, as long as it has commands" {
+  end = each(2086, 2087)
+  tab = open_two_changes(first_year: 2071, second_year: 2073, end: end)
+  expect not tab.screen().lower_ascii().contains("back-out")
+  lines = read_sheet(tab)
+  expect back_out(tab, 0) == [
+    "Back-out of the 2071 change",
+    "1. Switch on the port heater 122,080 mW 10,320 mW",
+    "2. Switch on the ray telescope 129,400 mW 3,000 mW",
+  ]
+  if end == 2087 {
+    expect lines[1] == "Broken in 2087." and back_out(tab, 1) == []
+    return
+  }
+
+  expect back_out(tab, 1) == [
+    "Back-out of the 2073 change",
+    "1. Switch off the starboard heater 96,500 mW 31,836 mW",
+    "2. Switch off the port heater 92,900 mW 35,436 mW",
+    "3. Switch off the ray telescope 87,480 mW 40,856 mW",
+    "4. Switch off the mid-rate radio 68,580 mW 59,756 mW",
+    "5. Switch on the keel heater 72,980 mW 55,356 mW",
+    "6. Switch on the magnetometer 76,650 mW 51,686 mW",
+    "7. Switch on the spectrometer 89,480 mW 38,856 mW",
+    "8. Switch on the high-rate radio 127,880 mW 456 mW",
+  ]
+}
+
+test "a device that a change only paused isn't put back, and a change with no commands has no back-out" {
+  tab = open_plan()
+  enter(tab, "End year", "2073")
+  tab.click("Dust counter")
+  add_draft(tab, 2071)
+  add_draft(tab, 2072)
+  tab.click("Dust counter")
+  add_draft(tab, 2073)
+  expect read_sheet(tab).has("1. Pause the keel heater 118,920 mW 9,416 mW")
+  expect back_out(tab, 1) == []
+  expect back_out(tab, 2)
+    == ["Back-out of the 2073 change", "1. Switch off the dust counter 123,320 mW 5,016 mW"]
 }
 
 test "the longest sheet is printed whole, and nothing else is" {
@@ -83,9 +157,12 @@ test "the longest sheet is printed whole, and nothing else is" {
   tab.resize(each(700, 1280), 500)
   tab.click("Suggest")
   command_count = steps(tab).size
+  change_count = tab.count(css(".leg .step:first-child"))
   tab.click("Plan sheet")
   on_screen = tab.texts(words)
-  expect tab.count(css(".sheet tbody tr:has(td + td + td)")) == command_count
+  expect tab.count(css(".sections > section > :not(.subsection) tbody tr:has(td + td + td)"))
+    == command_count
+  expect tab.count(css(".subsection")) == change_count
 
   tab.set_printing(true)
   expect tab.texts(words) == on_screen and tab.texts(css("button")) == []
