@@ -4,7 +4,7 @@ import ./rules/craft { Device }
 import ./rules/mission { Leg, Mission }
 import ./rules/plan { Plan }
 import ./rules/review { LegFigures, review }
-import ./sheet { Row, Section, Sheet, back_out_sections, step_headings, step_rows }
+import ./sheet { Line, Row, Section, Sheet, back_out_sections, step_headings, step_rows }
 import ./wording {
   describe_commands, describe_faults, describe_figures, describe_finding, gigabits, milliwatts,
   reserve_marks, years_in_use,
@@ -24,11 +24,10 @@ pub fn plan_sheet(mission: Mission, plan: Plan) -> Sheet {
 
 fn terms_section(mission: Mission, plan: Plan) -> Section {
   ticked = plan.terms.ticked.running().filter(device => device.role == :instrument)
+  kept_on = if ticked.is_empty() { "nothing is ticked" } else { names(ticked) }
   Section {
     title: "Terms",
-    lines: [
-      "On in every suggested leg: {if ticked.is_empty() { "nothing is ticked" } else { names(ticked) }}.",
-    ],
+    lines: [:plain("On in every suggested leg: {kept_on}.")],
     headings: ["Term", "Value"],
     rows: [
       Row { cells: ["Sent so far", gigabits(mission.bits_sent())] },
@@ -43,7 +42,7 @@ fn terms_section(mission: Mission, plan: Plan) -> Section {
 fn leg_section(leg: Leg, figures: read LegFigures?, plan: Plan) -> Section {
   var section = Section {
     title: years_in_use(leg),
-    lines: ["Running: {names(leg.mode.running())}."],
+    lines: [:plain("Running: {names(leg.mode.running())}.")],
     headings: step_headings,
     rows: [],
     note: "There are no figures or commands, because the plan is broken.",
@@ -51,11 +50,11 @@ fn leg_section(leg: Leg, figures: read LegFigures?, plan: Plan) -> Section {
 
   found = figures else return section
 
-  section.lines.push(describe_figures(found))
-  section.lines += reserve_marks(found, plan.terms).map(mark => "{mark}.")
+  section.lines.push(:plain(describe_figures(found)))
+  section.lines += reserve_marks(found, plan.terms).map(mark => Line.warning("{mark}."))
   section.rows = step_rows(found.order)
   section.note = describe_commands(found.order, leg.first)
-  if not section.rows.is_empty() { section.lines.push(section.note) }
+  if not section.rows.is_empty() { section.lines.push(:plain(section.note)) }
   title = "Back-out of the {leg.first} change"
   section.subsections = back_out_sections(found.order, title, "the previous mode", leg.first)
   section

@@ -7,7 +7,8 @@ with test_tabs
 
 const words = css(".sheet :is(h2, h3, h4, p, tr)")
 
-// Returns the lines of the sheet, once it's seen that its file has the same ones.
+// Returns the lines of the sheet, once it's seen that its file has the same ones, and flags
+// just those that are marked on the screen.
 fn read_sheet(tab: BrowserTab) -> List<Text> {
   tab.click("Plan sheet")
   tab.click("Download")
@@ -15,8 +16,10 @@ fn read_sheet(tab: BrowserTab) -> List<Text> {
   expect file.name == "petrel-plan-2071.txt"
   in_file = file.text().lines().filter(line => not line.is_empty())
   shown = tab.texts(words).filter(line => not line.is_empty())
+  marked = tab.texts(css(".sheet .mark"))
+  flagged = shown.map(line => if marked.has(line) { "!!! {line} !!!" } else { line })
   expect in_file.map(line => line.words().list().join(" ").lower_ascii())
-    == shown.map(line => line.lower_ascii())
+    == flagged.map(line => line.lower_ascii())
   shown
 }
 
@@ -28,6 +31,7 @@ test "the sheet and its file give the terms, and each leg's devices, figures and
   tab.click(css("fieldset label", text: "Camera"))
   lines = read_sheet(tab)
   expect lines[..2] == ["Petrel plan sheet, 2071", "Holds to 2086, with 443.2 Gbit sent in all."]
+  expect tab.texts(css(".mark")) == ["Below the power reserve.", "Below the warmth reserve."]
   expect lines[3..] == [
     "On in every suggested leg: Camera.",
     "Term Value",
@@ -149,6 +153,20 @@ test "a device that a change only paused isn't put back, and a change with no co
   expect back_out(tab, 1) == []
   expect back_out(tab, 2)
     == ["Back-out of the 2073 change", "1. Switch off the dust counter 123,320 mW 5,016 mW"]
+}
+
+test "a reserve's mark has a sign, bold type and a taller box, on the screen and in print" {
+  tab = open_two_changes(first_year: 2071, second_year: 2073)
+  enter(tab, power_field, "376")
+  expect read_sheet(tab).count(line => line.starts_with("Below")) == 1
+  expect tab.texts(css("section:has(> .mark) > h3")) == ["2073–2086"]
+  for is_printing in [false, true] {
+    tab.set_printing(is_printing)
+    expect tab.texts(css(".line b")) == ["Below the power reserve."]
+    expect tab.count(css(".line svg")) == 1 and tab.is_visible(css(".mark svg"))
+    expect tab.bounding_box(css(".mark")).height
+      > tab.bounding_box(css(".mark + .line")).height + 8.0
+  }
 }
 
 test "the longest sheet is printed whole, and nothing else is" {

@@ -17,11 +17,14 @@ import ./wording {
 pub data Row { cells: List<Text> }
 pub Row is fields.Fields
 
+// A warning has to stand out, even on paper and without color.
+pub type Line = plain(Text) | warning(Text)
+
 // A section's lines come before its rows, and its subsections after. One that has no rows shows its
 // note.
 pub data Section {
   key title: Text,
-  lines: List<Text> = [],
+  lines: List<Line> = [],
   headings: List<Text>,
   rows: List<Row>,
   note: Text = "",
@@ -133,9 +136,11 @@ pub fn back_out_sections(order: Order, title: Str, goal: Str, year: Year) -> Lis
 
   // The order starts from a mode that's viable in its year.
   back = order.back_out() catch _ { panic("every viable mode can be started, even from nothing") }
-  var lines: List<Text> = ["To go back to {goal} in {year}, if something misbehaves."]
+  var lines: List<Line> = [:plain("To go back to {goal} in {year}, if something misbehaves.")]
   if not back.is_retraced {
-    lines.push("Retracing the order would take more power than there is, so this goes another way.")
+    lines.push(
+      :plain("Retracing the order would take more power than there is, so this goes another way.")
+    )
   }
 
   [Section { title, lines, headings: step_headings, rows: step_rows(back.order) }]
@@ -168,7 +173,7 @@ fn by_year(name: Str, years: [Year], figure: fn(Year) -> Text) -> Row {
 pub fn Sheet.text(self) -> Text {
   var lines = [@title.upper_ascii(), "", @verdict] + @faults
   for section in @sections.flat_map(it => [it] + it.subsections) {
-    lines += ["", section.title.upper_ascii()] + section.lines
+    lines += ["", section.title.upper_ascii()] + section.lines.map(line_text)
     if section.rows.is_empty() {
       lines.push(section.note)
     } else {
@@ -178,6 +183,13 @@ pub fn Sheet.text(self) -> Text {
   }
 
   lines.join("\n") + "\n"
+}
+
+fn line_text(line: Line) -> Text {
+  match line {
+    :plain(words) => words
+    :warning(words) => "!!! {words} !!!"
+  }
 }
 
 fn in_columns(cells: [Text]) -> Text {

@@ -14,4 +14,7 @@ section { min-width: 0; break-inside: avoid }
 .subsection { margin-top: 0.8rem; padding-inline-start: 0.7rem; border-inline-start: 3px double }
 .line { margin: 0 0 0.3rem; font-size: 0.9rem }
 
+/* A printer may leave out backgrounds and color, but not a border. */
+.mark { display: flex; align-items: center; gap: 0.4rem; padding: 0.25rem 0.6rem; border: 2px solid; background: #f0b24a40 }
+
 @media print { .tools { display: none } }

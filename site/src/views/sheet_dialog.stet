@@ -39,6 +39,11 @@ pub view SheetDialog(sheet: Sheet, label: Str, file_name: Str, is_failing: Bool,
 }
 
 view Contents(section: Section) {
-  for i, line in section.lines key i { <p class="line">{line}</p> }
+  for i, line in section.lines key i {
+    match line {
+      :plain(words) => <p class="line">{words}</p>
+      :warning(words) => <p class="line mark"><Icon name={icons.triangle_alert}/><b>{words}</b></p>
+    }
+  }
   <Figures section={section}/>
 }
