@@ -1,5 +1,6 @@
 // Puts the rules' figures into words.
 import ./rules/craft { cold_limit, fuel_limit }
+import ./rules/following { Preview }
 import ./rules/forecast { Fault, faults }
 import ./rules/generator { Year, available_power }
 import ./rules/mission { Leg }
@@ -106,6 +107,18 @@ pub fn describe_commands(order: Order, year: Year) -> Text {
   if order.steps.is_empty() { return "The probe is already in this mode." }
   count = order.steps.size.with_noun("command", "commands")
   "{count} in {year}, when the generator gives {milliwatts(order.available)}:"
+}
+
+pub fn describe_preview(preview: Preview, present: Year) -> Text {
+  match preview {
+    :send(year, 0) if year == present => "Sends no commands this year, as the probe is already in the planned mode."
+    :send(year, 0) => "Flies to {year} and sends no commands, as the probe is already in the planned mode."
+    :send(year, count) if year == present => "Sends {count.with_noun("command", "commands")} this year."
+    :send(year, count) => "Flies to {year} and sends {count.with_noun("command", "commands")}."
+    :fly(year) => "Flies to {year}, the end year, and sends no commands."
+    :broken => "The plan is broken, so it can't be followed."
+    :finished => "The plan is finished."
+  }
 }
 
 pub fn describe_suggestion(suggestion: Suggestion) -> Text {

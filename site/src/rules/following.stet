@@ -1,4 +1,5 @@
 // Flies a plan, one step at a time.
+import ./generator { Year }
 import ./mission { Mission }
 import ./plan { Plan, stop_year }
 import ./review { Review, holds, is_viable_in, review, total_of }
@@ -11,6 +12,22 @@ pub fn has_next_step(mission: Mission, plan: Plan, found: Review) -> Bool {
   found.finding is :holds(_) and (not plan.changes.is_empty() or mission.year() < plan.end)
 }
 
+// What the next step will do, or why there's none.
+pub type Preview = send(year: Year, commands: Int) | fly(year: Year) | broken | finished
+
+pub fn preview_step(mission: Mission, plan: Plan, found: Review) -> Preview {
+  claim (result is :send(_, _) | :fly(_)) == has_next_step(mission, plan, found)
+  claim (result is :broken) == (found.finding is :broken(_))
+
+  if found.finding is :broken(_) { return :broken }
+  change = plan.changes.first() else {
+    return if mission.year() < plan.end { :fly(plan.end) } else { :finished }
+  }
+
+  // The changes have the last of the legs.
+  :send(change.year, found.figures[found.figures.size - plan.changes.size].order.steps.size)
+}
+
 // Flies to the next change and sends it, or to the end year if there's none left.
 pub fn next_step(mission: Mission, plan: Plan) -> Progress {
   require plan.is_from(mission.year())
@@ -18,6 +35,17 @@ pub fn next_step(mission: Mission, plan: Plan) -> Progress {
   // A plan that holds is never refused, and the step sends the first change's listed commands.
   claim if review(mission, plan) returns listed and listed.finding is :holds(_) {
     succeeds and result.order == listed.order_for(plan, 0)
+  }
+
+  // It does just what its preview said.
+  claim if review(mission, plan) returns listed
+      and preview_step(mission, plan, listed) returns :send(year, commands) {
+    succeeds and result.mission.year() == year and result.order?.steps.size == commands
+  }
+
+  claim if review(mission, plan) returns listed
+      and preview_step(mission, plan, listed) returns :fly(year) {
+    succeeds and result.mission.year() == year and result.order is none
   }
 
   // It gets to the change's year or the end year, and the rest still holds, with the same total.

@@ -3,11 +3,11 @@ p { margin: 0 }
 
 .fields { display: grid; grid-template-columns: repeat(3, minmax(0, 1fr)); gap: 0.5rem; align-items: end }
 
-.adding { display: flex; align-items: center; gap: 0.7rem }
-.adding button { flex: none }
-.adding p { color: var(--faint); font-size: 0.85rem }
-
-.tools { display: flex; flex-wrap: wrap; gap: 0.4rem }
+.adding, .following { display: flex; align-items: center; gap: 0.7rem }
+:is(.adding, .following) button { flex: none }
+:is(.adding, .following) p { color: var(--faint); font-size: 0.85rem }
+.following { flex-wrap: wrap }
+.following p { flex: 1 1 9rem }
 
 h3 { margin: 0; color: var(--fuel); font-size: 1.1rem }
 .broken h3 { color: var(--alarm) }

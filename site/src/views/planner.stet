@@ -1,9 +1,10 @@
 // The Plan tab: what the team has planned, and whether it holds.
 import icons { Icon }
 import ../desk
+import ../rules/following { preview_step }
 import ../rules/plan { last_end_year }
 import ../rules/terms { Terms, max_power_reserve, max_warmth_reserve }
-import ../wording { describe_faults, describe_finding }
+import ../wording { describe_faults, describe_finding, describe_preview }
 import ./device_icons { HeaterKey }
 import ./number_field { NumberField }
 import ./planned_leg { PlannedLeg }
@@ -11,6 +12,7 @@ import ./suggester { Suggester }
 
 pub view Planner(on.show_sheet) {
   live found = desk.plan_review
+  live preview = preview_step(desk.mission, desk.plan, @found)
   live can_add = desk.shown_year <= desk.plan.end
 
   <div class="planner">
@@ -51,11 +53,16 @@ pub view Planner(on.show_sheet) {
         }
       </p>
     </div>
-    <div class="tools">
-      <button disabled={not desk.can_follow} on.click={desk.follow_plan()}>
+    <div class="following">
+      <button
+        disabled={not desk.can_follow}
+        aria-describedby="step-preview"
+        on.click={desk.follow_plan()}
+      >
         <Icon name={icons.step_forward}/>
         "Next step"
       </button>
+      <p id="step-preview">{describe_preview(@preview, desk.year)}</p>
       <button on.click={on.show_sheet()}><Icon name={icons.file_text}/>"Plan sheet"</button>
     </div>
     <div class="upshot" class.broken={@found.finding is :broken(_)} role="status">

@@ -242,6 +242,44 @@ test "three steps reach the end year with the plan's total" {
   expect tab.texts(css(".log tbody td:first-child")) == ["2071–2072", "2073–2077", "Since 2078"]
 }
 
+fn preview(tab: BrowserTab) -> (Bool, List<Text>) {
+  (tab.is_enabled("Next step"), tab.texts(css("#step-preview")))
+}
+
+test "the words beside Next step say what it will do, or why it's disabled" {
+  expect preview(open_plan()) == (false, ["The plan is broken, so it can't be followed."])
+  tab = open_two_changes(first_year: 2071, second_year: 2073)
+  expect tab.attribute("Next step", "aria-describedby") == "step-preview"
+  expect preview(tab) == (true, ["Sends 2 commands this year."])
+  tab.click("Next step")
+  expect preview(tab) == (true, ["Flies to 2073 and sends 8 commands."])
+  tab.click("Next step")
+  expect preview(tab) == (true, ["Flies to 2086, the end year, and sends no commands."])
+  tab.click("Next step")
+  expect preview(tab) == (false, ["The plan is finished."])
+  tab.click("Undo")
+  enter(tab, "End year", "2087")
+  expect preview(tab) == (false, ["The plan is broken, so it can't be followed."])
+}
+
+test "the words beside Next step count pauses, and tell of a change that has no commands" {
+  tab = open_plan()
+  enter(tab, "End year", "2073")
+  add_draft(tab, 2072)
+  expect preview(tab).1
+    == ["Flies to 2072 and sends no commands, as the probe is already in the planned mode."]
+  add_draft(tab, 2071)
+  expect preview(tab).1
+    == ["Sends no commands this year, as the probe is already in the planned mode."]
+  tab.click("Remove the 2072 change")
+  add_draft(tab, 2073)
+  tab.click("Dust counter")
+  add_draft(tab, 2071)
+  expect preview(tab).1 == ["Sends 1 command this year."]
+  tab.click("Next step")
+  expect preview(tab).1 == ["Flies to 2073 and sends 3 commands."]
+}
+
 test "a change in the end year is still a step, and the last flight discards the draft" {
   tab = open_plan()
   enter(tab, "End year", "2071")
