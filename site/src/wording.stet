@@ -111,9 +111,12 @@ pub fn describe_commands(order: Order, year: Year) -> Text {
 
 pub fn describe_preview(preview: Preview, present: Year) -> Text {
   match preview {
-    :send(year, 0) if year == present => "Sends no commands this year, as the probe is already in the planned mode."
-    :send(year, 0) => "Flies to {year} and sends no commands, as the probe is already in the planned mode."
-    :send(year, count) if year == present => "Sends {count.with_noun("command", "commands")} this year."
+    :send(year, 0) if year == present =>
+      "Sends no commands this year, as the probe is already in the planned mode."
+    :send(year, 0) =>
+      "Flies to {year} and sends no commands, as the probe is already in the planned mode."
+    :send(year, count) if year == present =>
+      "Sends {count.with_noun("command", "commands")} this year."
     :send(year, count) => "Flies to {year} and sends {count.with_noun("command", "commands")}."
     :fly(year) => "Flies to {year}, the end year, and sends no commands."
     :broken => "The plan is broken, so it can't be followed."

@@ -21,10 +21,17 @@ pub fn add_draft(tab: BrowserTab, year: Int) {
 }
 
 // Makes the plan of the ticket's second case, or one like it.
-pub fn open_two_changes(first_year: Int = 2073, second_year: Int = 2078, end: Int = 2086) -> BrowserTab {
+pub fn open_two_changes(
+  first_year: Int = 2073,
+  second_year: Int = 2078,
+  end: Int = 2086,
+) -> BrowserTab {
   tab = open_plan()
   enter(tab, "End year", "{end}")
-  for (offer, year) in [("8 years at 1,190 bit/s", first_year), ("16 years at 900 bit/s", second_year)] {
+  for (offer, year) in [
+    ("8 years at 1,190 bit/s", first_year),
+    ("16 years at 900 bit/s", second_year),
+  ] {
     tab.click("Trade-offs")
     tab.click(offer)
     tab.click("Plan")
