@@ -157,11 +157,30 @@ fn Order.retraced_steps(self) -> List<Step> {
   claim (result.last()?.after else @end()) == @start
 
   var steps = List<Step>(), mode = @end()
-  for step in reverse @steps {
-    device = step.device
-    if @start.is_on(device) == @end().is_on(device) { continue }
-    mode = if step.is_start() { mode.with_off(device) } else { mode.with_on(device) }
-    steps.push(Step { device, after: mode })
+  for at, step in reverse @steps {
+    // The devices that differ are as they were at this point of the order, and the rest stay put.
+    invariant every device: Device {
+      mode.is_on(device)
+        == if @start.is_on(device) == @end().is_on(device) {
+          @start.is_on(device)
+        } else {
+          @mode_after(at).is_on(device)
+        }
+    }
+
+    invariant steps.map(it => it.device)
+      == @steps[at..]
+        .map(it => it.device)
+        .filter(device => @start.is_on(device) != @end().is_on(device))
+        .reversed()
+    invariant mode == (steps.last()?.after else @end())
+    invariant every i, done in steps {
+      differ_only_in(done.device, if i == 0 { @end() } else { steps[i - 1].after }, done.after)
+    }
+
+    if @start.is_on(step.device) == @end().is_on(step.device) { continue }
+    mode = if step.is_start() { mode.with_off(step.device) } else { mode.with_on(step.device) }
+    steps.push(Step { device: step.device, after: mode })
   }
 
   steps
