@@ -1,4 +1,8 @@
+import random
 import test_tabs { BrowserTab, css }
+import ./rules/mode { Mode }
+import ./rules/plan { Change }
+import ./rules/tradeoffs { offers }
 import ./views/planning {
   add_draft, enter, open_plan, open_two_changes, power_field, steps, warmth_field,
 }
@@ -153,6 +157,38 @@ test "a device that a change only paused isn't put back, and a change with no co
   expect back_out(tab, 1) == []
   expect back_out(tab, 2)
     == ["Back-out of the 2073 change", "1. Switch off the dust counter 123,320 mW 5,016 mW"]
+}
+
+// Carries out a section's commands from their words, as the team would.
+fn obey(before: Mode, section: Section) -> Mode {
+  var mode = before
+  for row in section.rows {
+    device = Device.all.first_where(it => row.cells[0].ends_with(" the {it.label.lower_ascii()}"))
+      else panic("the command names no device")
+    is_start = row.cells[0].contains("Switch on") or row.cells[0].contains("Resume")
+    expect mode.is_on(device) != is_start and not row.cells[2].starts_with("−")
+    mode = if is_start { mode.with_on(device) } else { mode.with_off(device) }
+  }
+
+  mode
+}
+
+test "with a change in every year, each back-out as it's written undoes its order within the power" {
+  set_time_limit(2m)
+  var dice = random.new(u32(each(0..10))), plan = Plan()
+  for year in 2071..=2092 {
+    lasting = offers(year).filter(it => it.years > 1 or year == 2092)
+    plan.add(Change { year, mode: lasting[dice.below(lasting.size)].mode })
+  }
+
+  var before = Mission().present
+  legs = plan_sheet(Mission(), plan).sections[1..]
+  for i, change in plan.changes {
+    expect obey(before, legs[i]) == change.mode
+    expect legs[i].subsections.map(it => obey(change.mode, it))
+      == [before].filter(mode => mode != change.mode)
+    before = change.mode
+  }
 }
 
 test "a reserve's mark has a sign, bold type and a taller box, on the screen and in print" {
