@@ -6,8 +6,8 @@ This page shows how many years each arrangement can last, and what gives out fir
 
 - **Press the switches** in the cutaway to draft a mode. Pointing at one previews what it would do,
   and the slider shows the draft in a later year.
-- **Outlook** charts power, warmth and data. **Trade-offs** has the best modes for each lifetime, with
-  the rate that each sends this year.
+- **Outlook** charts power, warmth and data. **Trade-offs** has the best modes for each lifetime,
+  with the rate that each sends this year.
 - **Switching order** lists the commands from the present mode, and **Mode sheet** gives the whole
   mode to print or download, with a back-out. For a draft that isn't viable, both say why there's no
   order.
@@ -100,8 +100,11 @@ These are proved, for every mode and year:
 - **No step of a switching order exceeds the available power,** in whole milliwatts, counting the
   surge as a device starts. Each step moves one switch, and the order leads from the present mode to
   the one asked for. For a viable mode, an order is found whenever any exists.
+- **An order followed by its back-out leaves the probe in just the mode that it had before,** and no
+  step of a back-out exceeds the order's available power or switches off the receiver. It retraces
+  the order whenever every step of that fits, and otherwise a way back is found whenever any exists.
 - **No order is given for a draft that isn't viable** in the present year, and its sheet has no
-  commands. What the tab, the sheet and its file then show is only tested.
+  commands or back-out. What the tab, the sheet and its file then show is only tested.
 - **A mode that leaves any bay on a fuel line's route below 5 °C is never viable,** by however
   little. Each temperature is the one exact solution of the heat balance, rounded down to a
   thousandth of a degree, so rounding never changes a verdict.
@@ -129,7 +132,8 @@ These are proved for every plan:
 - **No planned command exceeds its own year's power or switches off the receiver.**
 - **A step of a plan that holds is never refused,** and sends just the commands that were listed.
   What's left still holds, with the same commands and total, and after the last step that total is
-  "Sent so far".
+  "Sent so far". The year and the number of commands that are worked out for the words beside Next
+  step are those of the step that it then takes.
 - **A suggestion holds and keeps all that was asked of it.** No plan that does, of any of the 8,192
   modes, sends more, or as much in fewer changes. If it says that none fits, none does, and the end
   year that it names is the latest for which one would.
@@ -142,7 +146,9 @@ a temperature or the data sent is proved not to. These are only tested:
 - Those figures and sums. A plain model with its own copy of them has to agree on when and why each
   of the 8,192 modes fails, and each device's figures are read back from the handbook.
 - That every viable mode can be started from nothing, which is tried for all of them. Checking a
-  plan relies on this, and would panic at a viable mode that no order reaches.
+  plan and listing a back-out rely on this, and would panic at a viable mode that no order reaches.
+- That the sheets and their files list each order's own back-out, in the right words. Those of plans
+  with a change in every year are carried out as they're written.
 - The trade-offs and the best heaters, which are compared with every mode.
 - The data rates, and that the log's legs add up to the total.
 - **That flying a mode to its last good year adds just the data that its sheet promised.** The sheet
@@ -150,11 +156,12 @@ a temperature or the data sent is proved not to. These are only tested:
 - The score. From 2072 on, the best flight among all the modes has to score 100%.
 - What the page shows, the rest of the mode sheet, saving and undo. That includes the year that
   Start over names, and that no button but Undo and Redo takes years from a flight without asking.
-- What the Plan tab, the plan sheet and its file show, including the faults, the reserves' marks and
-  the notices, and that planning leaves the probe alone. That a plan is never in the past is
-  checked each time that it's saved or loaded.
+- What the Plan tab, the plan sheet and its file show, including the faults, the reserves' marks,
+  the words beside Next step and the notices, and that planning leaves the probe alone. That a plan
+  is never in the past is checked each time that it's saved or loaded.
 - That a printed sheet has every line of the one on screen, and no buttons or cutaway. The tests
-  use Chromium's print styles, and don't see where it breaks the pages.
+  use Chromium's print styles, and don't see where it breaks the pages. They see a mark's sign and
+  size, but its border was only checked by eye.
 
 Suggest's two seconds were only measured, by hand. Its largest search took 0.2 to 0.3 seconds in
 Chromium, and 1.9 with the processor slowed six times.
@@ -182,9 +189,10 @@ one. The page then says so, and starts a new one.
 ## The code
 
 site/src/rules has the rules, with no vars or views. There, balance.stet states the heat balance and
-solves it exactly, and model.tests has the plain model. A plan is checked in review.stet, flown in
-following.stet and found in suggestion.stet, whose tests have a plain model of their own.
-site/src/desk.stet holds the page's state, and site/src/views draws it.
+solves it exactly, and model.tests has the plain model. Orders and back-outs are in switching.stet.
+A plan is checked in review.stet, flown in following.stet and found in suggestion.stet, whose tests
+have a plain model of their own. site/src/desk.stet holds the page's state, and site/src/views draws
+it.
 
 It uses Stet's look, tabs, dialog, toasts, tooltips, shortcuts, icons, data_table and undo. It
 leaves out extra/sortable, since the order of switching is worked out and not dragged. That order
