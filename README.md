@@ -93,6 +93,10 @@ In Trade-offs, the Log and the plan, each heater's icon has its initial beside i
 
 ## The rules that it keeps
 
+The proofs cover the rules that the page calls on. That each button calls the right rule, and that
+the page shows and saves its answer, is only tested. A temperature here is always a mode's settled
+one, so nothing is proved about the cold during an order or a back-out (see Limits).
+
 These are proved, for every mode and year:
 
 - **The command receiver is never switched off,** in a draft, in the probe, or at any step between
@@ -104,22 +108,22 @@ These are proved, for every mode and year:
   step of a back-out exceeds the order's available power or switches off the receiver. It retraces
   the order whenever every step of that fits, and otherwise a way back is found whenever any exists.
 - **No order is given for a draft that isn't viable** in the present year, and its sheet has no
-  commands or back-out. What the tab, the sheet and its file then show is only tested.
+  commands or back-out.
 - **A mode that leaves any bay on a fuel line's route below 5 °C is never viable,** by however
   little. Each temperature is the one exact solution of the heat balance, rounded down to a
   thousandth of a degree, so rounding never changes a verdict.
 - A mode is viable unless it takes more power than there is, a fuel line is too cold, or a running
   device is. Its list of faults has each of those once, and nothing else. The mode sheet's verdict
   says "Viable" just when it is.
-- The year given for a failure is the first in which the mode isn't viable, and it never recovers.
+- The year given for a failure is the first, from the present on, in which the mode isn't viable. A
+  mode that has failed never recovers.
 - The probe is never left in, or flown into, a year in which its mode isn't viable. It refuses a
   viable mode only if no order reaches it.
 - Flying keeps the present mode and the years already flown. It stops at the year asked for or at
   the mode's last good year, whichever is first, and never goes back. The log's legs cover each
   year once, in the mode that was flown.
-- **Sending a mode never changes "Sent so far", and flying never lowers it.** It's the total of the
-  years before the present one, each in the mode that flew it, and flying adds just those that it
-  finishes.
+- **Sending a mode never changes "Sent so far", and flying never lowers it.** It's the data of
+  all the finished years, each in the mode that was flown.
 - Switching something off never warms a bay, and nor does age.
 - Start over doesn't replace the flight until a question is answered with a yes. This proof relies
   on Stet's experimental model of a page.
@@ -127,28 +131,31 @@ These are proved, for every mode and year:
 These are proved for every plan:
 
 - A plan holds just when every mode is viable while it's in use, so **no plan holds that leaves a
-  fuel line too cold.** A broken one names the first year that fails, and has no total, and no
-  figures or commands from that leg on. What a leg has to spare is the least in any of its years.
+  fuel line too cold.** A broken one names the first year that fails and has no total. Its figures
+  and commands stop before a leg that fails in that year. If two do, that they stop before the
+  earlier is only tested. What a leg has to spare is the least in any of its years.
 - **No planned command exceeds its own year's power or switches off the receiver.**
 - **A step of a plan that holds is never refused,** and sends just the commands that were listed.
   What's left still holds, with the same commands and total, and after the last step that total is
-  "Sent so far". The year and the number of commands that are worked out for the words beside Next
-  step are those of the step that it then takes.
+  "Sent so far". The year and the number of commands that are worked out for Next step are right for
+  the saved plan. They leave out an end year that's still being typed (REVIEWS.md, bug 1).
 - **A suggestion holds and keeps all that was asked of it.** No plan that does, of any of the 8,192
   modes, sends more, or as much in fewer changes. If it says that none fits, none does, and the end
   year that it names is the latest for which one would.
 
-The proofs stop at the probe's figures, and at the edge of the screen. They take as given the tables
-in craft.stet, the generator's curves, and the sums that define a mode's load, its data in a year,
-and the heat that a bay gains and loses. Most say nothing of a call that panics, though working out
-a temperature or the data sent is proved not to. These are only tested:
+The proofs take the probe's figures as given: the tables in craft.stet, the generator's curves, and
+the sums that define a mode's load, its data in a year, and the heat that a bay gains and loses. Most
+don't rule out a panic, in which an action stops with an error and gives no answer. Working out a
+temperature or the data sent is proved never to panic.
+
+These are only tested:
 
 - Those figures and sums. A plain model with its own copy of them has to agree on when and why each
   of the 8,192 modes fails, and each device's figures are read back from the handbook.
 - That every viable mode can be started from nothing, which is tried for all of them. Checking a
   plan and listing a back-out rely on this, and would panic at a viable mode that no order reaches.
-- That the sheets and their files list each order's own back-out, in the right words. Those of plans
-  with a change in every year are carried out as they're written.
+- That the sheets and their files list each order's own back-out, in the right words. A test
+  carries out each written back-out of plans that have a change in every year.
 - The trade-offs and the best heaters, which are compared with every mode.
 - The data rates, and that the log's legs add up to the total.
 - **That flying a mode to its last good year adds just the data that its sheet promised.** The sheet
@@ -163,8 +170,9 @@ a temperature or the data sent is proved not to. These are only tested:
   use Chromium's print styles, and don't see where it breaks the pages. They see a mark's sign and
   size, but its border was only checked by eye.
 
-Suggest's two seconds were only measured, by hand. Its largest search took 0.2 to 0.3 seconds in
-Chromium, and 1.9 with the processor slowed six times.
+Suggest should answer within two seconds, which was only measured by hand. Its largest search took
+0.2 to 0.3 seconds in Chromium, and 1.9 with the processor slowed six times. That it picks the mode
+of least power among equals has no proof, and no test of its own.
 
 A saved flight is checked against the rules each time that it's loaded, and isn't read if it breaks
 one. The page then says so, and starts a new one.
