@@ -131,9 +131,9 @@ These are proved, for every mode and year:
 These are proved for every plan:
 
 - A plan holds just when every mode is viable while it's in use, so **no plan holds that leaves a
-  fuel line too cold.** A broken one names the first year that fails and has no total. Its figures
-  and commands stop before a leg that fails in that year. If two do, that they stop before the
-  earlier is only tested. What a leg has to spare is the least in any of its years.
+  fuel line too cold.** A broken one names the first year that fails and has no total. It has no
+  figures or commands from the failing leg on, though that's only tested when two legs fail in the
+  same year. What a leg has to spare is the least in any of its years.
 - **No planned command exceeds its own year's power or switches off the receiver.**
 - **A step of a plan that holds is never refused,** and sends just the commands that were listed.
   What's left still holds, with the same commands and total, and after the last step that total is
