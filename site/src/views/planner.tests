@@ -280,6 +280,42 @@ test "the words beside Next step count pauses, and tell of a change that has no 
   expect preview(tab).1 == ["Flies to 2073 and sends 3 commands."]
 }
 
+const unentered = "The end year hasn't been entered. A press only enters it."
+
+test "a click on Next step only enters a typed end year, even one that mends the plan" {
+  tab = open_plan()
+  tab.click("Dust counter")
+  add_draft(tab, 2072)
+  tab.type("End year", "2073")
+  before = preview(tab)
+  tab.hover("Next step")
+  tab.pointer_down()
+  tab.pointer_up()
+  expect standing(tab)[0] == "2071" and tab.is_enabled("Discard")
+  expect before == (true, [unentered]) and tab.value("End year") == "2073"
+  expect preview(tab) == (true, ["Flies to 2072 and sends 1 command."])
+  tab.click("Next step")
+  expect standing(tab)[0] == "2072" and spans(tab) == ["2072–2073"]
+}
+
+test "Next step enters or refuses what's typed in End year, and flies at another press" {
+  tab = open_plan()
+  to_2073: List<Text> = ["Flies to 2073, the end year, and sends no commands."]
+  enter(tab, "End year", "2072")
+  tab.type("End year", "2073")
+  tab.click("Next step")
+  expect standing(tab)[0] == "2071" and preview(tab).1 == to_2073
+
+  tab.type("End year", "abc")
+  expect preview(tab).1 == [unentered]
+  tab.click("Next step")
+  expect notices(tab) == ["End year must be a whole number from 2071 to 2092."]
+  expect tab.value("End year") == "2073"
+  expect standing(tab)[0] == "2071" and preview(tab).1 == to_2073
+  tab.click("Next step")
+  expect standing(tab)[0] == "2073"
+}
+
 test "a change in the end year is still a step, and the last flight discards the draft" {
   tab = open_plan()
   enter(tab, "End year", "2071")
