@@ -316,6 +316,87 @@ test "Next step enters or refuses what's typed in End year, and flies at another
   expect standing(tab)[0] == "2073"
 }
 
+type Press = click | tap | enter_key | space_key
+
+// Presses Next step, even if it's disabled, and returns what its words said as the press began.
+// A click or the space bar is held down for `meanwhile`.
+fn press_next_step(tab: BrowserTab, press: Press, meanwhile: fn()) -> Text {
+  if press is :enter_key | :space_key {
+    tab.focus("Plan sheet")
+    if tab.is_disabled("Next step") { return preview(tab).1[0] }
+    tab.press("shift+tab")
+  }
+
+  said = preview(tab).1[0]
+  match press {
+    :click => {
+      tab.hover("Next step")
+      tab.pointer_down()
+      meanwhile()
+      tab.pointer_up()
+    }
+    :tap => {
+      tab.finger_down("Next step", 20.0, 10.0)
+      tab.finger_up()
+    }
+    :enter_key => tab.press("enter")
+    :space_key => {
+      tab.key_down("space")
+      meanwhile()
+      tab.key_up("space")
+    }
+  }
+
+  said
+}
+
+// Returns the year that these words would take a new flight to, and how many commands they'd send.
+fn promise(said: Str) -> (Int, Int) {
+  numbers = said.words().list().filter_map(word => word.replace(",", "").to_int())
+  (numbers.first_where(it => it > 2070) else 2071, numbers.first_where(it => it < 2071) else 0)
+}
+
+// Returns the year, and how many commands were just sent.
+fn outcome(tab: BrowserTab) -> (Int, Int) {
+  if tab.is_enabled("Discard") { tab.click("Discard") }
+  tab.click("Switching order")
+  (standing(tab)[0].to_int() else panic("expected a year"), tab.count(css(".command")))
+}
+
+test "whatever has been typed, and however it's pressed, Next step does just what it said" {
+  set_time_limit(5m)
+  tab = open_plan()
+
+  // The plan is broken, sends this year, flies and sends, only flies, or is finished.
+  (change_year, end) =
+    each<(Int?, Int)>((2072, 2092), (2071, 2073), (2073, 2073), (none, 2072), (none, 2071))
+  tab.click("Dust counter")
+  if change_year is some(year) { add_draft(tab, year) }
+  enter(tab, "End year", "{end}")
+  (field, typed) = each(
+    ("End year", "2072"),
+    ("End year", "2073"),
+    ("End year", "2092"),
+    ("End year", ""),
+    (power_field, "900"),
+  )
+  tab.type(field, typed)
+  said = press_next_step(tab, each(Press.all), () => {})
+  expect (said, outcome(tab)) == (said, promise(said))
+}
+
+test "Next step does what it said or nothing, if the plan changes while it's held down" {
+  (tab, other) = (open_two_changes(first_year: 2072, second_year: 2073), open_plan())
+  enter(tab, "End year", "2073")
+  removed = each(2072, 2073)
+  said = press_next_step(tab, each(Press.click, :space_key), () => {
+    other.click("Remove the {removed} change")
+  })
+
+  expect promise(said) == (2072, 2)
+  expect outcome(tab) == if removed == 2072 { (2071, 0) } else { (2072, 2) }
+}
+
 test "a change in the end year is still a step, and the last flight discards the draft" {
   tab = open_plan()
   enter(tab, "End year", "2071")
