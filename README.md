@@ -70,7 +70,10 @@ clears it. Planning never changes the probe.
   the latest end year that would.
 - **Next step** flies to the next change's year, sends it and takes it off the plan, or with none
   left flies to the end year. The draft becomes the probe's mode. The words beside it give the year
-  and the number of commands, or say that the plan is broken or finished.
+  and the number of commands, or say that the plan is broken or finished. If they change while it's
+  held down, that press does nothing.
+- **While End year holds text that hasn't been entered,** those words say so, and Next step is
+  enabled. A click or tap on it only enters the text or refuses it, and it takes another to fly.
 - **Flying by hand** takes the end year along if it passes it. A change that falls outside the
   plan's years is dropped, with a notice.
 - **A bad number** is refused with a message, and the old one stays. 2,000 may have its comma.
@@ -138,7 +141,7 @@ These are proved for every plan:
 - **A step of a plan that holds is never refused,** and sends just the commands that were listed.
   What's left still holds, with the same commands and total, and after the last step that total is
   "Sent so far". The year and the number of commands that are worked out for Next step are right for
-  the saved plan. They leave out an end year that's still being typed (REVIEWS.md, bug 1).
+  the saved plan. That a press does what the words said as it began is only tested.
 - **A suggestion holds and keeps all that was asked of it.** No plan that does, of any of the 8,192
   modes, sends more, or as much in fewer changes. If it says that none fits, none does, and the end
   year that it names is the latest for which one would.

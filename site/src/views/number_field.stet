@@ -1,8 +1,17 @@
 // A field for a whole number, which keeps the old one if what's typed won't do.
 import widgets/toasts
 
-pub view NumberField(label: Str, number: Int, low: Int, high: Int, on.enter: Int) {
+// on.type sends the text as it's typed, and then none once it has been entered or dropped.
+pub view NumberField(label: Str, number: Int, low: Int, high: Int, on.type: Text?, on.enter: Int) {
+  var unentered: Text? = none
+
+  fn hold(typed: Text?) {
+    @unentered = typed
+    on.type(typed)
+  }
+
   fn enter(typed: Str) {
+    hold(none)
     if whole_number(typed) is some(entered) and low <= entered <= high {
       on.enter(entered)
     } else {
@@ -10,7 +19,16 @@ pub view NumberField(label: Str, number: Int, low: Int, high: Int, on.enter: Int
     }
   }
 
-  <label>{label}<input inputmode="numeric" value="{number}" on.change={enter(value)}/></label>
+  <label>
+    {label}
+    <input
+      inputmode="numeric"
+      value={@unentered else "{number}"}
+      on.input={hold(value)}
+      on.change={enter(value)}
+      on.blur={hold(none)}
+    />
+  </label>
 }
 
 // The page puts commas between the thousands, so they may be typed there, and nowhere else.

@@ -280,7 +280,7 @@ test "the words beside Next step count pauses, and tell of a change that has no 
   expect preview(tab).1 == ["Flies to 2073 and sends 3 commands."]
 }
 
-const unentered = "The end year hasn't been entered. A press only enters it."
+const unentered = "The end year hasn't been entered. Press to enter it."
 
 test "a click on Next step only enters a typed end year, even one that mends the plan" {
   tab = open_plan()
@@ -336,7 +336,7 @@ fn press_next_step(tab: BrowserTab, press: Press, meanwhile: fn()) -> Text {
       tab.pointer_up()
     }
     :tap => {
-      tab.finger_down("Next step", 20.0, 10.0)
+      tab.finger_down(css(".following"), 20.0, 20.0)
       tab.finger_up()
     }
     :enter_key => tab.press("enter")
@@ -364,7 +364,7 @@ fn outcome(tab: BrowserTab) -> (Int, Int) {
 }
 
 test "whatever has been typed, and however it's pressed, Next step does just what it said" {
-  set_time_limit(5m)
+  set_time_limit(2m)
   tab = open_plan()
 
   // The plan is broken, sends this year, flies and sends, only flies, or is finished.
@@ -381,11 +381,26 @@ test "whatever has been typed, and however it's pressed, Next step does just wha
     (power_field, "900"),
   )
   tab.type(field, typed)
-  said = press_next_step(tab, each(Press.all), () => {})
-  expect (said, outcome(tab)) == (said, promise(said))
+  said = press_next_step(tab, each(Press.click, :enter_key, :space_key), () => {})
+  expect outcome(tab) == promise(said)
+}
+
+// A finger needs Chromium, which is too slow for all of those cases.
+test "a tap on Next step does just what it said, too" {
+  set_time_limit(2m)
+  tab = open_plan()
+  tab.click("Dust counter")
+  add_draft(tab, 2072)
+  enter(tab, "End year", each("2072", "2092"))
+  tab.type("End year", each("2072", "2073", "2092"))
+  said = press_next_step(tab, :tap, () => {})
+  expect outcome(tab) == promise(said)
+  tab.click("Plan")
+  expect preview(tab).1 != [unentered]
 }
 
 test "Next step does what it said or nothing, if the plan changes while it's held down" {
+  set_time_limit(2m)
   (tab, other) = (open_two_changes(first_year: 2072, second_year: 2073), open_plan())
   enter(tab, "End year", "2073")
   removed = each(2072, 2073)
@@ -395,6 +410,15 @@ test "Next step does what it said or nothing, if the plan changes while it's hel
 
   expect promise(said) == (2072, 2)
   expect outcome(tab) == if removed == 2072 { (2071, 0) } else { (2072, 2) }
+}
+
+test "a click that began on a disabled Next step does nothing, even if the plan is mended meanwhile" {
+  (tab, other) = (open_plan(), open_plan())
+
+  // Measuring moves the test to Chromium. The simulated browser would drop this click by itself.
+  _ = tab.bounding_box("Next step")
+  said = press_next_step(tab, :click, () => enter(other, "End year", "2073"))
+  expect tab.is_enabled("Next step") and outcome(tab) == promise(said)
 }
 
 test "a change in the end year is still a step, and the last flight discards the draft" {
