@@ -1,4 +1,10 @@
+import random
 import test_tabs { BrowserTab, css, open_tab }
+import ../rules/craft { Bay }
+import ../rules/forecast { is_viable }
+import ../rules/mode { Mode }
+import ../rules/thermal { temperature }
+import ../wording { temperature_change }
 
 with test_tabs
 
@@ -19,4 +25,56 @@ test "a preview gives the rate in the slider's year, and counts the lifetime fro
     tab.type("Look ahead", "{year}")
     expect point_at(tab, "Mid-rate radio") == said
   }
+}
+
+fn shown_mode(tab: BrowserTab) -> Mode {
+  running = tab.texts(css(".switch[aria-checked=true] .name"))
+  Mode.of(Device.all.filter(device => running.has(device.label)))
+}
+
+// Points at a switch and presses it, and compares its preview with what the press really did.
+// Returns how long the new draft lasts from the slider's year.
+fn check_preview(tab: BrowserTab, device: Device) -> Int {
+  [some(present), some(year)] = tab.texts(css(".standing div:first-child dd, .look-ahead output"))
+      .map(it => it.to_int())
+    else panic("expected two years")
+  before = shown_mode(tab)
+  tab.hover(css(".verdict"))
+  said = point_at(tab, device.label)
+  badges = tab.texts(css(".supposed"))
+  tab.click(device.label)
+  after = shown_mode(tab)
+
+  var lasts = 0
+  while is_viable(after, year + lasts) { lasts += 1 }
+  cost = after.load() - before.load()
+  expect said
+    == [
+      if year == present { "" } else { "In {year}: " },
+      "{device.label} {if after.is_on(device) { "on" } else { "off" }} would ",
+      if cost > 0 { "cost {watts(cost)}, " } else { "save {watts(-cost)}, " },
+      "send home {bit_rate(sent(after, year))}, and ",
+      if lasts == 0 { "not be viable." } else { "last {years(lasts)}." },
+    ].join("")
+
+  changes = Bay.all.map(bay => temperature(after, year, bay) - temperature(before, year, bay))
+  expect badges == changes.filter(it => it.abs() >= 50).map(temperature_change)
+  lasts
+}
+
+test "in any year, a preview's figures are those of the mode that the press then drafts" {
+  set_time_limit(2m)
+  tab = open_tab("/")
+  flown = each(0, 2)
+  for _ in 0..flown { tab.click("Fly a year") }
+  var dice = random.new(1), viable = 0
+  for year in 2071..=2095 {
+    tab.type("Look ahead", "{year}")
+    if dice.below(3) == 0 and tab.is_enabled("Discard") { tab.click("Discard") }
+    for _ in 0..2 {
+      if check_preview(tab, Device.all[2 + dice.below(14)]) > 0 { viable += 1 }
+    }
+  }
+
+  expect 3 < viable < 47
 }
