@@ -33,6 +33,12 @@ new flight, switch off the camera. Just switching it on again would take 133,100
 and the generator gives 132,400. No step may exceed the available power, so that back-out pauses the
 keel heater, switches on the camera and resumes the heater.
 
+## A switch's preview
+
+A preview is of the mode that pressing the switch would draft, in the slider's year. If that's later
+than the present, the preview names it, gives the rate in it, and counts the lifetime from it, that
+year included.
+
 ## Back-outs
 
 A back-out lists the commands that undo an order of switching, on the same year's power. It's under

@@ -21,15 +21,16 @@ pub view Caption() {
 view WhatIf(device: Device) {
   live flipped = desk.draft_if_pressed(device)
   live saving = desk.draft.load() - @flipped.load()
-  live lasts = years_it_lasts(@flipped, desk.year)
+  live lasts = years_it_lasts(@flipped, desk.shown_year)
 
   if device.role == :vital {
     <b>{device.label}</b>
     " is never switched off."
   } else {
+    if desk.shown_year > desk.year { "In {desk.shown_year}: " }
     <b>"{device.label} {if @flipped.is_on(device) { "on" } else { "off" }}"</b>
     " would {if @saving > 0 { "save" } else { "cost" }} {watts(@saving.abs())}, "
-    "send home {bit_rate(sent(@flipped, desk.year))}, and "
+    "send home {bit_rate(sent(@flipped, desk.shown_year))}, and "
     if @lasts == 0 { <b class="alarm">"not be viable."</b> } else { <b>"last {years(@lasts)}."</b> }
   }
 }
