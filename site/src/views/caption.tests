@@ -1,5 +1,5 @@
 import random
-import test_tabs { BrowserTab, css, open_tab }
+import test_tabs { BrowserTab, css, open_tab, wait }
 import ../rules/craft { Bay }
 import ../rules/forecast { is_viable }
 import ../rules/mode { Mode }
@@ -77,4 +77,22 @@ test "in any year, a preview's figures are those of the mode that the press then
   }
 
   expect 3 < viable < 47
+}
+
+const switching = "The probe is switching, so there's no preview yet."
+
+test "a preview has no figures until the order has played" {
+  tab = open_tab("/")
+  tab.click("Trade-offs")
+  tab.click("16 years at 900 bit/s")
+  tab.click("Send to probe")
+  expect point_at(tab, "Keel heater") == switching
+  expect point_at(tab, "Starboard heater") == switching
+
+  // The figures come without the pointer having to move.
+  wait(20s)
+  expect tab.texts(css(".caption"))
+    == ["Starboard heater off would save 6.8 W, send home 900 bit/s, and not be viable."]
+  expect point_at(tab, "Keel heater")
+    == "Keel heater on would cost 4.4 W, send home 900 bit/s, and last 13 years."
 }
