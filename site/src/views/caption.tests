@@ -5,6 +5,7 @@ import ../rules/forecast { is_viable }
 import ../rules/mode { Mode }
 import ../rules/thermal { temperature }
 import ../wording { temperature_change }
+import ./planning { add_draft, enter }
 
 with test_tabs
 
@@ -95,4 +96,34 @@ test "a preview has no figures until the order has played" {
     == ["Starboard heater off would save 6.8 W, send home 900 bit/s, and not be viable."]
   expect point_at(tab, "Keel heater")
     == "Keel heater on would cost 4.4 W, send home 900 bit/s, and last 13 years."
+}
+
+test "at each step of an order, from Send or Next step, no switch previews a figure" {
+  set_time_limit(2m)
+  tab = open_tab("/")
+  tab.click("Trade-offs")
+  tab.click("16 years at 900 bit/s")
+  if each(true, false) {
+    tab.click("Send to probe")
+  } else {
+    tab.click("Plan")
+    enter(tab, "End year", "2080")
+    add_draft(tab, 2072)
+    tab.click("Next step")
+    tab.click("Switching order")
+  }
+
+  tab.type("Look ahead", each("2071", "2080"))
+  var steps_seen = Set<Text>()
+  while tab.texts(css("li.next .command")) is [step] {
+    steps_seen.add(step)
+    for device in reverse Device.all {
+      expect (point_at(tab, device.label), tab.count(css(".change"))) == (switching, 0)
+    }
+
+    wait(900ms)
+  }
+
+  expect steps_seen.size == tab.count(css("li.done")) and steps_seen.size > 5
+  expect check_preview(tab, :keel_heater) > 0
 }
