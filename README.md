@@ -37,7 +37,8 @@ keel heater, switches on the camera and resumes the heater.
 
 A preview is of the mode that pressing the switch would draft, in the slider's year. If that's later
 than the present, the preview names it, gives the rate in it, and counts the lifetime from it, that
-year included.
+year included. While an order plays, from Send or Next step, it says that the probe is switching, and
+gives no figures, in its words or in the bays. A switch can still be pressed then.
 
 ## Back-outs
 

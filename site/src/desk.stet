@@ -29,7 +29,7 @@ Saved is Json { is_saved = true }
 live slot = storage.slot("petrel", Saved {}, on.outside_change: adopt_other_tab())
 var history = undo.History<Saved>.new()
 
-// The switch that the pointer or the focus is on, whose effect is shown before it's pressed.
+// The switch that the pointer or the focus is on.
 pub var eyed: Device? = none
 
 // The cutaway can show the draft as it would be in a later year, until the present one changes.
@@ -60,6 +60,10 @@ pub live is_replaying = play_replay.running
 
 // The positions of the switches in the cutaway.
 pub live switches = @replay.map(it => it.order.mode_after(it.steps_done)) else @draft
+
+// The switch whose effect is shown before it's pressed. There's none while an order plays, since
+// the switches don't show the draft then.
+pub live previewed = if @is_replaying { none } else { @eyed }
 
 pub type Route = open(Order) | blocked(Obstacle)
 

@@ -7,8 +7,10 @@ import ../wording { bit_rate, watts, years }
 
 pub view Caption() {
   <p class="caption">
-    if desk.eyed is some(device) {
+    if desk.previewed is some(device) {
       <WhatIf device={device}/>
+    } else if desk.eyed is not none {
+      "The probe is switching, so there's no preview yet."
     } else if desk.is_changed {
       "▲ and ▼ show how each bay differs from the present mode, in °C."
     } else {
