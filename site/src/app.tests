@@ -141,3 +141,24 @@ test "a tall window keeps the cutaway and the slider in view as the plan scrolls
 
   expect not is_in_view(tab, "Add to plan", 900)
 }
+
+test "at any window size, scrolling to the foot of the cutaway shows the slider" {
+  set_time_limit(3m)
+  tab = open_long_plan(1280, 800)
+  for width in [360, 800, 1199, 1200, 1300, 2560] {
+    for height in [300, 450, 580, 610, 720, 1100] {
+      tab.resize(width, height)
+      scroll(tab, -10_000.0)
+      craft = tab.bounding_box(css(".craft"))
+
+      // This leaves room under the cutaway for its caption and the slider.
+      scroll(tab, craft.y + craft.height + 110.0 - F64(height))
+      expect (width, height, is_in_view(tab, "Look ahead", height)) == (width, height, true)
+
+      // Where the plan is beside the cutaway, the slider then stays for the rest of it.
+      if tab.bounding_box(css(".side-panel")).x < craft.x + craft.width { continue }
+      scroll(tab, 1_500.0)
+      expect (width, height, is_in_view(tab, "Look ahead", height)) == (width, height, true)
+    }
+  }
+}
