@@ -202,6 +202,8 @@ one. The page then says so, and starts a new one.
 - There's no recorder, so data that doesn't fit in the link is lost.
 - The slider goes back to the present when the year changes, a mode is sent, or another tab changes
   the flight.
+- In a wide window, the cutaway and the slider stay in view as the panel scrolls. If it's too short
+  for both, the top of the cutaway scrolls away and the slider stays.
 - Temperatures are shown rounded down, so a line that's too cold never reads as 5.0°.
 
 ## The code

@@ -11,6 +11,8 @@ main {
 /* On a short screen the cutaway shrinks, so that its slider stays in view. */
 .stage { justify-self: center; width: min(100%, max(46rem, (100dvh - 12rem) * 1.4)) }
 
-@media (width >= 75rem) { .stage { position: sticky; top: 0.5rem } }
+/* It stops shrinking at about 37rem high. In a shorter window it scrolls on until its foot shows. */
+@media (width >= 75rem) { .stage { position: sticky; top: min(0.5rem, 100dvh - 37.5rem) } }
+
 @media (width < 75rem) { main { grid-template-columns: minmax(0, 1fr) } }
 @media (width < 44rem) { .page { padding-inline: 0.5rem } }
