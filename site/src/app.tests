@@ -30,6 +30,24 @@ test "the handbook gives each device's figures" {
   expect tab.count(css("dialog")) == 0
 }
 
+// Its colors are checked by test/printing.mjs.
+test "the handbook is printed whole, and nothing else is" {
+  tab = open_tab("/")
+  tab.resize(each(500, 1280), 500)
+  tab.click("Handbook")
+  words = css(".handbook :is(h2, li, p, tr)")
+  on_screen = tab.texts(words)
+  expect on_screen.size > 20
+
+  tab.set_printing(true)
+  expect tab.texts(words) == on_screen and tab.texts(css("button")) == []
+  expect tab.texts(css(".page :not(.handbook, .handbook *, :has(.handbook))"))
+    .all(text => text.is_empty())
+  paper = tab.bounding_box(css(".handbook"))
+  expect tab.bounding_boxes(words).all(box => box.y + box.height <= paper.y + paper.height)
+  expect not tab.overflows_horizontally(css(".handbook, .handbook :has(table)"))
+}
+
 test "every topic fits a phone" {
   tab = open_tab("/")
   tab.resize(360, 740)
