@@ -22,7 +22,7 @@ the flight has reached. If another tab changes the year while it asks, the quest
 
     stet run --watch    # serves it at http://127.0.0.1:8080
     stet prove
-    stet test
+    stet test --scripts
 
 It's written in Stet, whose pages are experimental. It has only been tried in Chromium.
 
@@ -179,6 +179,8 @@ These are only tested:
 - That a printed sheet has every line of the one on screen, and no buttons or cutaway. The tests
   use Chromium's print styles, and don't see where it breaks the pages. They see a mark's sign and
   size, but its border was only checked by eye.
+- That the Handbook prints whole, and that every text in it, the sheets and the side panel stands out
+  from its background in print. test/printing.mjs checks the colors, and needs node and Chromium.
 
 Suggest should answer within two seconds, which was only measured by hand. Its largest search took
 0.2 to 0.3 seconds in Chromium, and 1.9 with the processor slowed six times. That it picks the mode
@@ -204,6 +206,8 @@ one. The page then says so, and starts a new one.
   the flight.
 - In a wide window, the cutaway and the slider stay in view as the panel scrolls. If it's too short
   for both, the top of the cutaway scrolls away and the slider stays.
+- The Handbook and the sheets print alone, and dark on light, with backgrounds on or off. The page
+  itself prints in its own colors, and is faint without backgrounds.
 - Temperatures are shown rounded down, so a line that's too cold never reads as 5.0°.
 
 ## The code

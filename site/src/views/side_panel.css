@@ -7,6 +7,9 @@
   border-radius: 14px;
   background: var(--panel);
   --secondary: #222e49;
+
+  /* The look's controls would turn light on paper, but this background doesn't. */
+  color-scheme: dark;
 }
 
 .topic { margin: 0; padding: 0 }
