@@ -26,13 +26,6 @@ the flight has reached. If another tab changes the year while it asks, the quest
 
 It's written in Stet, whose pages are experimental. It has only been tried in Chromium.
 
-## A question for the owner
-
-**Is it right that a back-out doesn't retrace its order when that would take too much power?** From a
-new flight, switch off the camera. Just switching it on again would take 133,100 mW with its surge,
-and the generator gives 132,400. No step may exceed the available power, so that back-out pauses the
-keel heater, switches on the camera and resumes the heater.
-
 ## A switch's preview
 
 A preview is of the mode that pressing the switch would draft, in the slider's year. If that's later
@@ -93,8 +86,9 @@ In Trade-offs, the Log and the plan, each heater's icon has its initial beside i
 
 - **An order of switching checks only power.** Cold limits apply to a mode's settled temperatures,
   and the steps are taken to be too quick for a bay to cool or warm. Changing the first mode's radio
-  passes through a state that would settle with the starboard line at 0.7°. Going from the
-  longest-lived mode to the busiest starts the camera at −4.3°, though its limit is 8°.
+  passes through a state that would settle with the starboard line at 0.7°. An ordinary back-out can
+  start an instrument too cold, with no warning: in a new flight's suggested plan, the 2087 back-out
+  starts the spectrometer at −8.4°, against a limit of 4°.
 - **A mode with the radio off can be viable,** and no other can reach 2092.
 - **Nothing minds heat, or the cold while it's off.** The hottest bay of a viable mode is at 48°.
 - **A first-version save is stepped back without a notice.** That version of the page could fly a
@@ -171,8 +165,9 @@ These are only tested:
 - **That flying a mode to its last good year adds just the data that its sheet promised.** The sheet
   of every offer is tried in every year.
 - The score. From 2072 on, the best flight among all the modes has to score 100%.
-- What the page shows, the rest of the mode sheet, saving and undo. That includes the year that
-  Start over names, and that no button but Undo and Redo takes years from a flight without asking.
+- What the page shows, the rest of the mode sheet, saving and undo. That includes a switch's preview,
+  the slider's place in windows of 36 sizes, the year that Start over names, and that no button but
+  Undo and Redo takes years from a flight without asking.
 - What the Plan tab, the plan sheet and its file show, including the faults, the reserves' marks,
   the words beside Next step and the notices, and that planning leaves the probe alone. That a plan
   is never in the past is checked each time that it's saved or loaded.

@@ -1,5 +1,8 @@
 # Reviews
 
+All four bugs below have been fixed, and a switch's preview now speaks of the slider's year. The
+owner has said that a back-out may go another way, and that the behavior in the other questions stays.
+
 ## 2027-01-08, at 86e8e58
 
 I found two small bugs, both in what the page says a control will do. I found no wrong verdict,
