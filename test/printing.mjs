@@ -72,7 +72,8 @@ const server = createServer((request, response) => {
     response.writeHead(error ? 404 : 200, { "content-type": types[extname(path)] ?? "text/plain" });
     response.end(body);
   });
-}).listen(process.env.PORT, "127.0.0.1");
+}).listen(0, "127.0.0.1");
+await once(server, "listening");
 
 // Chromium's sandbox won't start for root, and this only opens our own page.
 const profile = mkdtempSync(join(tmpdir(), "printing-"));
@@ -109,7 +110,7 @@ for (const printout of printouts) {
   await send("Page.enable", {}, sessionId);
   await send("Emulation.setEmulatedMedia", { media: "print" }, sessionId);
   const loaded = once(chromium, "Page.loadEventFired");
-  await send("Page.navigate", { url: process.env.URL }, sessionId);
+  await send("Page.navigate", { url: `http://127.0.0.1:${server.address().port}/` }, sessionId);
   await loaded;
 
   const expression = `(${unreadableTexts})(${JSON.stringify(printout)})`;
