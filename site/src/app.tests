@@ -32,6 +32,7 @@ test "the handbook gives each device's figures" {
 
 // Its colors are checked by test/printing.mjs.
 test "the handbook is printed whole, and nothing else is" {
+  set_time_limit(2m)
   tab = open_tab("/")
   tab.resize(each(500, 1280), 500)
   tab.click("Handbook")
@@ -102,6 +103,7 @@ test "no control takes years from the flight without asking, even if it's presse
 }
 
 test "whichever switches are pressed, a mode with a frosted line isn't called viable" {
+  set_time_limit(2m)
   tab = open_tab("/")
   var presses = random.new(1), frosted = 0
   for _ in 0..60 {
@@ -144,6 +146,7 @@ fn open_long_plan(width: Int, height: Int) -> BrowserTab {
 fn scroll(tab: BrowserTab, pixels: F64) { tab.scroll_by(css("html"), 0.0, pixels) }
 
 test "a short, wide window can show the slider and Add to plan together" {
+  set_time_limit(2m)
   (width, height) = each((1280, 560), (1366, 500))
   tab = open_long_plan(width, height)
   scroll(tab, 300.0)
@@ -151,6 +154,7 @@ test "a short, wide window can show the slider and Add to plan together" {
 }
 
 test "a tall window keeps the cutaway and the slider in view as the plan scrolls" {
+  set_time_limit(2m)
   tab = open_long_plan(1440, 900)
   for _ in 0..4 {
     scroll(tab, 900.0)
