@@ -70,8 +70,8 @@ clears it. Planning never changes the probe.
   the latest end year that would.
 - **Next step** flies to the next change's year, sends it and takes it off the plan, or with none
   left flies to the end year. The draft becomes the probe's mode. The words beside it give the year
-  and the number of commands, or say that the plan is broken or finished. If they change while it's
-  held down, that press does nothing.
+  and the number of commands, or say that the plan is broken or finished. If they change while the
+  mouse or the space bar holds it down, that press does nothing. A tap counts as the finger lifts.
 - **While End year holds text that hasn't been entered,** those words say so, and Next step is
   enabled. A click or tap on it only enters the text or refuses it, and it takes another to fly.
 - **Flying by hand** takes the end year along if it passes it. A change that falls outside the
