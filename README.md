@@ -94,6 +94,12 @@ In Trade-offs, the Log and the plan, each heater's icon has its initial beside i
 - **A first-version save is stepped back without a notice.** That version of the page could fly a
   mode for a year too long, so a flight that it saved is taken back to its last viable year, or to
   the start if it has none.
+- **An order of switching isn't always the shortest.**
+- **Ctrl+Z in a field undoes only the typing,** and doesn't bring dropped changes back.
+- **Very small windows and forced colors have flaws.** The page scrolls sideways at 320 pixels.
+  Forced colors hide the slider's track. At 800 by 400, the focus can land on a covered switch.
+- **A save that's edited by hand can beat the perfect flight,** by flying modes through their last
+  good years. The Log then shows an error.
 
 ## The rules that it keeps
 
