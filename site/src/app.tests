@@ -1,6 +1,6 @@
 import random
 import test_tabs { BrowserTab, css, open_tab }
-import ./rules/craft { Device }
+import ./browsing { dialog_lines, expect_printed_whole_and_alone, present_year, random_switch }
 
 with test_tabs
 
@@ -36,17 +36,8 @@ test "the handbook is printed whole, and nothing else is" {
   tab = open_tab("/")
   tab.resize(each(500, 1280), 500)
   tab.click("Handbook")
-  words = css(".handbook :is(h2, li, p, tr)")
-  on_screen = tab.texts(words)
-  expect on_screen.size > 20
-
-  tab.set_printing(true)
-  expect tab.texts(words) == on_screen and tab.texts(css("button")) == []
-  expect tab.texts(css(".page :not(.handbook, .handbook *, :has(.handbook))"))
-    .all(text => text.is_empty())
-  paper = tab.bounding_box(css(".handbook"))
-  expect tab.bounding_boxes(words).all(box => box.y + box.height <= paper.y + paper.height)
-  expect not tab.overflows_horizontally(css(".handbook, .handbook :has(table)"))
+  expect dialog_lines(tab).size > 20
+  expect_printed_whole_and_alone(tab)
 }
 
 test "every topic fits a phone" {
@@ -94,7 +85,7 @@ test "no control takes years from the flight without asking, even if it's presse
     reached.add(tab.name_of(css("button:focus")))
     for _ in 0..presses { tab.press("enter") }
     tab.press("escape")
-    expect tab.texts(css(".standing dd"))[0] == "2073"
+    expect present_year(tab) == 2073
   }
 
   // It went from the masthead to the last button, which is the open topic's tab.
@@ -107,7 +98,7 @@ test "whichever switches are pressed, a mode with a frosted line isn't called vi
   tab = open_tab("/")
   var presses = random.new(1), frosted = 0
   for _ in 0..60 {
-    tab.click(Device.all[2 + presses.below(14)].label)
+    tab.click(random_switch(edit presses).label)
     if tab.count(css(".gauge.frozen")) == 0 { continue }
     frosted += 1
     expect tab.texts(css(".verdict h2")) == ["Not viable"] and tab.is_disabled("Send to probe")

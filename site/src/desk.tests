@@ -1,13 +1,15 @@
 import json
 import test_tabs { BrowserTab, css, open_tab, wait }
+import ./browsing { confirm_start_over, present_year }
 
 with test_tabs
 
-fn standing(tab: BrowserTab) -> List<Text> {
-  tab.texts(css(".standing div:first-child dd, .verdict .eyebrow"))
+fn year_and_verdict(tab: BrowserTab) -> (Int, Text) {
+  [verdict] = tab.texts(css(".verdict .eyebrow")) else panic("expected one verdict")
+  (present_year(tab), verdict)
 }
 
-const fresh: List<Text> = ["2071", "The present mode · viable through 2073"]
+const fresh: (Int, Text) = (2071, "The present mode · viable through 2073")
 
 // Returns a saved mode, which is the position of each switch.
 fn saved_mode(running: [Device]) -> Text {
@@ -19,7 +21,7 @@ test "the flight and the draft survive a reload" {
   tab.click("Fly a year")
   tab.click("Camera")
   tab.reload()
-  expect standing(tab) == ["2072", "Your draft · viable through 2078"]
+  expect year_and_verdict(tab) == (2072, "Your draft · viable through 2078")
 }
 
 test "a reload in the middle of switching finds the probe in the new mode" {
@@ -27,7 +29,7 @@ test "a reload in the middle of switching finds the probe in the new mode" {
   tab.click("Camera")
   tab.click("Send to probe")
   tab.reload()
-  expect standing(tab) == ["2071", "The present mode · viable through 2078"]
+  expect year_and_verdict(tab) == (2071, "The present mode · viable through 2078")
 }
 
 test "undo takes back a flight, a send and a press, and redo repeats them" {
@@ -38,15 +40,15 @@ test "undo takes back a flight, a send and a press, and redo repeats them" {
   wait(1s)
   tab.click("Fly to 2078")
   tab.click("Undo")
-  expect standing(tab) == ["2071", "The present mode · viable through 2078"]
+  expect year_and_verdict(tab) == (2071, "The present mode · viable through 2078")
   tab.press("ctrl+z")
-  expect standing(tab) == ["2071", "Your draft · viable through 2078"]
+  expect year_and_verdict(tab) == (2071, "Your draft · viable through 2078")
   tab.click("Undo")
-  expect standing(tab) == fresh and tab.is_disabled("Undo")
+  expect year_and_verdict(tab) == fresh and tab.is_disabled("Undo")
   tab.press("ctrl+shift+z")
   tab.click("Redo")
   tab.click("Redo")
-  expect standing(tab) == ["2078", "The present mode · viable through 2078"]
+  expect year_and_verdict(tab) == (2078, "The present mode · viable through 2078")
 }
 
 test "undo in the middle of switching stops the replay" {
@@ -59,8 +61,6 @@ test "undo in the middle of switching stops the replay" {
   expect tab.count(css("li.done")) == 0 and not tab.is_disabled("Send to probe")
 }
 
-const confirm = css("dialog button", text: "Start over")
-
 test "starting over asks first, and can be undone" {
   tab = open_tab("/")
   expect tab.is_disabled("Start over")
@@ -69,12 +69,12 @@ test "starting over asks first, and can be undone" {
   expect tab.has_text(css("dialog"), "Your flight has reached 2073.")
   tab.press("escape")
   tab.reload()
-  expect standing(tab)[0] == "2073"
+  expect present_year(tab) == 2073
   tab.click("Start over")
-  tab.click(confirm)
-  expect standing(tab) == fresh and tab.count(css("dialog")) == 0
+  confirm_start_over(tab)
+  expect year_and_verdict(tab) == fresh and tab.count(css("dialog")) == 0
   tab.click("Undo")
-  expect standing(tab)[0] == "2073"
+  expect present_year(tab) == 2073
 }
 
 test "declining to start over changes nothing" {
@@ -89,7 +89,7 @@ test "declining to start over changes nothing" {
 
   // Undo still takes back the last press, and no more.
   tab.click("Undo")
-  expect standing(tab) == ["2073", "The present mode · viable through 2073"]
+  expect year_and_verdict(tab) == (2073, "The present mode · viable through 2073")
 }
 
 test "the question is withdrawn if the flight leaves the year that it names" {
@@ -99,9 +99,9 @@ test "the question is withdrawn if the flight leaves the year that it names" {
 
   // A shortcut can't change the flight from behind the question, but another tab can.
   tab.press("ctrl+z")
-  expect tab.has_text(css("dialog"), "reached 2072.") and standing(tab)[0] == "2072"
+  expect tab.has_text(css("dialog"), "reached 2072.") and present_year(tab) == 2072
   other.click("Fly a year")
-  expect tab.count(css("dialog")) == 0 and standing(tab)[0] == "2073"
+  expect tab.count(css("dialog")) == 0 and present_year(tab) == 2073
   tab.click("Start over")
   expect tab.has_text(css("dialog"), "reached 2073.")
 }
@@ -111,7 +111,7 @@ test "one click on Start over doesn't lose the flight" {
   tab.click("Fly to 2073")
   tab.click("Start over")
   tab.reload()
-  expect standing(tab)[0] == "2073"
+  expect present_year(tab) == 2073
 }
 
 test "two tabs share one flight, and neither can undo the other's work" {
@@ -120,7 +120,7 @@ test "two tabs share one flight, and neither can undo the other's work" {
   first.click("Camera")
   first.click("Send to probe")
   second.click("Fly to 2078")
-  expect standing(first) == ["2078", "The present mode · viable through 2078"]
+  expect year_and_verdict(first) == (2078, "The present mode · viable through 2078")
   expect first.is_disabled("Undo")
   expect first.attribute("Camera", "aria-checked") == "false"
 }
@@ -128,10 +128,10 @@ test "two tabs share one flight, and neither can undo the other's work" {
 test "a saved draft with the receiver off isn't read" {
   tab = open_tab("/")
   tab.store(:local, "petrel", `{"draft":` + saved_mode([:receiver, :computer]) + "}")
-  expect standing(tab) == ["2071", "Your draft"]
+  expect year_and_verdict(tab) == (2071, "Your draft")
   tab.store(:local, "petrel", `{"draft":` + saved_mode([:computer]) + "}")
   tab.reload()
-  expect standing(tab) == fresh
+  expect year_and_verdict(tab) == fresh
 }
 
 test "a saved draft with the radio in two modes isn't read" {
@@ -139,7 +139,7 @@ test "a saved draft with the radio in two modes isn't read" {
   both = saved_mode([:receiver, :computer, :mid_rate, :high_rate])
   tab.store(:local, "petrel", `{"draft":` + both + "}")
   tab.reload()
-  expect standing(tab) == fresh
+  expect year_and_verdict(tab) == fresh
 }
 
 // Returns a saved flight. The first version didn't give its number.
@@ -154,10 +154,10 @@ test "a saved flight whose fuel would have frozen isn't read" {
   (warm, bare) = (inherited.running(), Mode.of([]).running())
   version = each(1, 2)
   tab.store(:local, "petrel", saved_flight([warm], warm, version: version))
-  expect standing(tab)[0] == "2072"
+  expect present_year(tab) == 2072
   tab.store(:local, "petrel", saved_flight([bare], warm, version: version))
   tab.reload()
-  expect standing(tab) == fresh
+  expect year_and_verdict(tab) == fresh
 }
 
 test "a flight that was saved earlier is counted by its finished years" {
@@ -183,20 +183,20 @@ test "a flight that the first version flew a year too far loses only that year" 
   tab.store(:local, "petrel", saved_flight([marginal, marginal], marginal, version: 1))
   tab.reload()
   tab.click("Discard")
-  expect standing(tab) == ["2072", "The present mode · viable through 2072"]
+  expect year_and_verdict(tab) == (2072, "The present mode · viable through 2072")
   expect tab.is_disabled("Fly a year")
 
   // This version could never have saved it.
   tab.store(:local, "petrel", saved_flight([marginal, marginal], marginal))
   tab.reload()
-  expect standing(tab) == fresh
+  expect year_and_verdict(tab) == fresh
 }
 
 test "the page goes on working when nothing can be saved" {
   tab = open_tab("/")
   tab.set_storage_full(true)
   tab.click("Camera")
-  expect standing(tab) == ["2071", "Your draft · viable through 2078"]
+  expect year_and_verdict(tab) == (2071, "Your draft · viable through 2078")
 }
 
 const unread = "The saved flight couldn't be read, so this is a new one."
@@ -205,7 +205,7 @@ test "a flight that a later version saved isn't dropped without a word" {
   tab = open_tab("/")
   tab.store(:local, "petrel", saved_flight([inherited.running()], inherited.running(), version: 3))
   tab.reload()
-  expect standing(tab) == fresh and tab.is_visible(unread)
+  expect year_and_verdict(tab) == fresh and tab.is_visible(unread)
 }
 
 test "however a save is damaged, the page either shows its year or says that it couldn't" {
@@ -224,7 +224,7 @@ test "however a save is damaged, the page either shows its year or says that it 
   for save in saves {
     tab.store(:local, "petrel", save)
     tab.reload()
-    expect (standing(tab)[0], tab.is_visible(unread)) is ("2072", false) | ("2071", true)
+    expect (present_year(tab), tab.is_visible(unread)) is (2072, false) | (2071, true)
 
     // Once a new flight is saved, there's no more to say.
     tab.click("Camera")
@@ -283,6 +283,6 @@ test "a saved plan isn't read if it's out of order or outside its years" {
     saved_in_2073(`"plan":{"end":` + "{end}," + `"changes":[` + changes + "]}"),
   )
   tab.reload()
-  expect (standing(tab)[0], tab.is_visible(unread))
-    == if is_read { ("2073", false) } else { ("2071", true) }
+  expect (present_year(tab), tab.is_visible(unread))
+    == if is_read { (2073, false) } else { (2071, true) }
 }

@@ -1,5 +1,6 @@
 import random
 import test_tabs { BrowserTab, css }
+import ./browsing { dialog_lines, download_sheet, expect_printed_whole_and_alone }
 import ./rules/mode { Mode }
 import ./rules/plan { Change }
 import ./rules/tradeoffs { offers }
@@ -9,21 +10,17 @@ import ./views/planning {
 
 with test_tabs
 
-const words = css(".sheet :is(h2, h3, h4, p, tr)")
-
 // Returns the lines of the sheet, once it's seen that its file has the same ones, and flags
 // just those that are marked on the screen.
 fn read_sheet(tab: BrowserTab) -> List<Text> {
   tab.click("Plan sheet")
-  tab.click("Download")
-  [file] = tab.downloads() else panic("expected one download")
+  file = download_sheet(tab)
   expect file.name == "petrel-plan-2071.txt"
-  in_file = file.text().lines().filter(line => not line.is_empty())
-  shown = tab.texts(words).filter(line => not line.is_empty())
+  in_file = file.lines.filter(line => not line.is_empty())
+  shown = dialog_lines(tab).filter(line => not line.is_empty())
   marked = tab.texts(css(".sheet .mark"))
   flagged = shown.map(line => if marked.has(line) { "!!! {line} !!!" } else { line })
-  expect in_file.map(line => line.words().list().join(" ").lower_ascii())
-    == flagged.map(line => line.lower_ascii())
+  expect in_file.map(line => line.lower_ascii()) == flagged.map(line => line.lower_ascii())
   shown
 }
 
@@ -213,15 +210,8 @@ test "the longest sheet is printed whole, and nothing else is" {
   command_count = steps(tab).size
   change_count = tab.count(css(".leg .step:first-child"))
   tab.click("Plan sheet")
-  on_screen = tab.texts(words)
   expect tab.count(css(".sections > section > :not(.subsection) tbody tr:has(td + td + td)"))
     == command_count
   expect tab.count(css(".subsection")) == change_count
-
-  tab.set_printing(true)
-  expect tab.texts(words) == on_screen and tab.texts(css("button")) == []
-  expect tab.texts(css(".page :not(.sheet, .sheet *)")).all(text => text.is_empty())
-  paper = tab.bounding_box(css(".sheet"))
-  expect tab.bounding_boxes(words).all(box => box.y + box.height <= paper.y + paper.height)
-  expect not tab.overflows_horizontally(css(".sheet"))
+  expect_printed_whole_and_alone(tab)
 }

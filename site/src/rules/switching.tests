@@ -90,7 +90,8 @@ test "there's no back-out to a mode that can't be started" {
   )
 }
 
-// Follows the ticket's words, keeping its own count of the load. Returns none if a step won't fit.
+// A plain model of retracing, which keeps its own count of the load. It puts back each device that
+// differs, the last one switched first, and returns none if a step won't fit.
 fn plain_retracing(order: Order) -> List<Text>? {
   var load = order.end().load(), lines = List<Text>()
   differing = Device.all.filter(device => order.start.is_on(device) != order.end().is_on(device))

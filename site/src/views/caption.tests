@@ -1,5 +1,6 @@
 import random
 import test_tabs { BrowserTab, css, open_tab, wait }
+import ../browsing { present_year, random_switch }
 import ../rules/craft { Bay }
 import ../rules/forecast { is_viable }
 import ../rules/mode { Mode }
@@ -36,9 +37,9 @@ fn shown_mode(tab: BrowserTab) -> Mode {
 // Points at a switch and presses it, and compares its preview with what the press really did.
 // Returns how long the new draft lasts from the slider's year.
 fn check_preview(tab: BrowserTab, device: Device) -> Int {
-  [some(present), some(year)] = tab.texts(css(".standing div:first-child dd, .look-ahead output"))
-      .map(it => it.to_int())
-    else panic("expected two years")
+  present = present_year(tab)
+  [some(year)] = tab.texts(css(".look-ahead output")).map(it => it.to_int())
+    else panic("expected the slider's year")
   before = shown_mode(tab)
   tab.hover(css(".verdict"))
   said = point_at(tab, device.label)
@@ -73,7 +74,7 @@ test "in any year, a preview's figures are those of the mode that the press then
     tab.type("Look ahead", "{year}")
     if dice.below(3) == 0 and tab.is_enabled("Discard") { tab.click("Discard") }
     for _ in 0..2 {
-      if check_preview(tab, Device.all[2 + dice.below(14)]) > 0 { viable += 1 }
+      if check_preview(tab, random_switch(edit dice)) > 0 { viable += 1 }
     }
   }
 

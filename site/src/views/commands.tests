@@ -1,4 +1,5 @@
 import test_tabs { css, open_tab, wait }
+import ../browsing { confirm_start_over, present_year }
 
 with test_tabs
 
@@ -80,8 +81,8 @@ test "however the year changes, the cutaway shows the new one" {
   }
 
   actor.click(control)
-  if control == "Start over" { actor.click(css("dialog button", text: "Start over")) }
+  if control == "Start over" { confirm_start_over(actor) }
 
-  [year] = tab.texts(css(".standing div:first-child dd")) else panic("expected one year")
-  expect year != "2072" and tab.texts(css("output, .stamp")) == [year]
+  year = present_year(tab)
+  expect year != 2072 and tab.texts(css("output, .stamp")) == ["{year}"]
 }

@@ -1,6 +1,6 @@
 import random
 import test_tabs { BrowserTab, css, open_tab, wait }
-import ../rules/craft { Device }
+import ../browsing { download_sheet, random_switch }
 
 with test_tabs
 
@@ -9,10 +9,8 @@ fn listings(tab: BrowserTab) -> List<List<Text>> {
   in_tab = tab.texts(css(".topic :is(.command, .demand, .empty)"))
   tab.click("Mode sheet")
   on_sheet = tab.texts(css(".sections > section:last-child :is(tbody tr:has(td + td), p.muted)"))
-  tab.click("Download")
+  lines = download_sheet(tab).lines
   tab.click("Close")
-  file = tab.downloads().last() else panic("expected a download")
-  lines = file.text().lines().map(line => line.words().list().join(" "))
   heading = lines.find("ORDER OF SWITCHING") else panic("expected the order's heading")
   framing: List<Text> = ["", "Step Demand Spare", "BACK-OUT"]
   in_file =
@@ -89,7 +87,7 @@ test "whatever is drafted, sent or undone, commands are listed just for a viable
       0 => "Send to probe"
       1 => "Undo"
       2 => "Discard"
-      else => Device.all[2 + presses.below(14)].label
+      else => random_switch(edit presses).label
     }
 
     if tab.is_disabled(control) { continue }

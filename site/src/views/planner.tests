@@ -1,7 +1,8 @@
 import test_tabs { BrowserTab, css, open_tab, wait }
+import ../browsing { confirm_start_over, present_year }
 import ./planning {
-  add_draft, enter, marks, notices, open_plan, open_two_changes, power_field, spans, standing,
-  steps, upshot, warmth_field,
+  add_draft, enter, marks, notices, open_plan, open_two_changes, power_field, spans, steps, upshot,
+  warmth_field, year_and_total,
 }
 
 with test_tabs
@@ -47,7 +48,7 @@ test "two changes hold to 2086, leave the probe alone, and survive a reload" {
     "2. Switch off the port heater 118,480 mW",
   ]
   expect tab.texts(css(".leg .initial")) == ["P", "K", "K", "P", "S"]
-  expect standing(tab) == ["2071", "0.0 Gbit"]
+  expect year_and_total(tab) == (2071, "0.0 Gbit")
   tab.click("Discard")
   expect tab.texts(css(".verdict .eyebrow")) == ["The present mode · viable through 2073"]
 }
@@ -153,7 +154,7 @@ test "sending by hand leaves the changes, and has them checked afresh" {
 test "Start over clears the plan" {
   tab = open_two_changes()
   tab.click("Start over")
-  tab.click(css("dialog button", text: "Start over"))
+  confirm_start_over(tab)
   expect spans(tab) == ["2071–2092"] and tab.is_disabled("Start over")
 }
 
@@ -219,7 +220,7 @@ test "reserves change no verdict, offer or score" {
 test "Next step flies to a change and sends it, as one Undo" {
   tab = open_two_changes()
   tab.click("Next step")
-  expect standing(tab) == ["2073", "83.3 Gbit"] and spans(tab) == ["2073–2078", "2078–2086"]
+  expect year_and_total(tab) == (2073, "83.3 Gbit") and spans(tab) == ["2073–2078", "2078–2086"]
   expect upshot(tab) == ["Holds to 2086, with 443.2 Gbit sent in all."]
   expect tab.texts(css(".verdict .eyebrow")) == ["The present mode · viable through 2078"]
   tab.click("Switching order")
@@ -229,14 +230,14 @@ test "Next step flies to a change and sends it, as one Undo" {
 
   tab.click("Plan")
   tab.click("Undo")
-  expect standing(tab) == ["2071", "0.0 Gbit"]
+  expect year_and_total(tab) == (2071, "0.0 Gbit")
   expect spans(tab) == ["2071–2073", "2073–2078", "2078–2086"]
 }
 
 test "three steps reach the end year with the plan's total" {
   tab = open_two_changes()
   for _ in 0..3 { tab.click("Next step") }
-  expect standing(tab) == ["2086", "443.2 Gbit"] and tab.is_disabled("Next step")
+  expect year_and_total(tab) == (2086, "443.2 Gbit") and tab.is_disabled("Next step")
   expect notices(tab) == []
   tab.click("Log")
   expect tab.texts(css(".log tbody td:first-child")) == ["2071–2072", "2073–2077", "Since 2078"]
@@ -291,11 +292,11 @@ test "a click on Next step only enters a typed end year, even one that mends the
   tab.hover("Next step")
   tab.pointer_down()
   tab.pointer_up()
-  expect standing(tab)[0] == "2071" and tab.is_enabled("Discard")
+  expect present_year(tab) == 2071 and tab.is_enabled("Discard")
   expect before == (true, [unentered]) and tab.value("End year") == "2073"
   expect preview(tab) == (true, ["Flies to 2072 and sends 1 command."])
   tab.click("Next step")
-  expect standing(tab)[0] == "2072" and spans(tab) == ["2072–2073"]
+  expect present_year(tab) == 2072 and spans(tab) == ["2072–2073"]
 }
 
 test "Next step enters or refuses what's typed in End year, and flies at another press" {
@@ -304,16 +305,16 @@ test "Next step enters or refuses what's typed in End year, and flies at another
   enter(tab, "End year", "2072")
   tab.type("End year", "2073")
   tab.click("Next step")
-  expect standing(tab)[0] == "2071" and preview(tab).1 == to_2073
+  expect present_year(tab) == 2071 and preview(tab).1 == to_2073
 
   tab.type("End year", "abc")
   expect preview(tab).1 == [unentered]
   tab.click("Next step")
   expect notices(tab) == ["End year must be a whole number from 2071 to 2092."]
   expect tab.value("End year") == "2073"
-  expect standing(tab)[0] == "2071" and preview(tab).1 == to_2073
+  expect present_year(tab) == 2071 and preview(tab).1 == to_2073
   tab.click("Next step")
-  expect standing(tab)[0] == "2073"
+  expect present_year(tab) == 2073
 }
 
 type Press = click | tap | enter_key | space_key
@@ -360,7 +361,7 @@ fn promise(said: Str) -> (Int, Int) {
 fn outcome(tab: BrowserTab) -> (Int, Int) {
   if tab.is_enabled("Discard") { tab.click("Discard") }
   tab.click("Switching order")
-  (standing(tab)[0].to_int() else panic("expected a year"), tab.count(css(".command")))
+  (present_year(tab), tab.count(css(".command")))
 }
 
 test "whatever has been typed, and however it's pressed, Next step does just what it said" {
@@ -429,12 +430,12 @@ test "a change in the end year is still a step, and the last flight discards the
   tab.click("Add to plan")
   tab.click("Next step")
   expect tab.texts(css(".verdict .eyebrow")) == ["The present mode · viable through 2078"]
-  expect standing(tab)[0] == "2071" and tab.is_disabled("Next step")
+  expect present_year(tab) == 2071 and tab.is_disabled("Next step")
 
   enter(tab, "End year", "2075")
   tab.click("Tank heater")
   tab.click("Next step")
-  expect standing(tab)[0] == "2075" and tab.is_disabled("Discard")
+  expect present_year(tab) == 2075 and tab.is_disabled("Discard")
 }
 
 test "the longest plan, its sheet and all five tabs fit a phone" {
@@ -480,7 +481,7 @@ test "a plan can be made, changed and followed by keyboard" {
   tab.press("enter")
   tab_to(tab, "Next step")
   for _ in 0..4 { tab.press("enter") }
-  expect standing(tab) == ["2092", "443.2 Gbit"]
+  expect year_and_total(tab) == (2092, "443.2 Gbit")
 }
 
 test "whatever is done in the Plan tab, the page goes on and its save can be read" {

@@ -1,5 +1,6 @@
 // Steps and readings that the tests of the Plan tab share.
 import test_tabs { BrowserTab, css, open_tab }
+import ../browsing { present_year }
 
 pub const power_field = "Power reserve (mW)"
 pub const warmth_field = "Warmth reserve (°)"
@@ -20,7 +21,8 @@ pub fn add_draft(tab: BrowserTab, year: Int) {
   tab.click("Add to plan")
 }
 
-// Makes the plan of the ticket's second case, or one like it.
+// Plans a change to a busy mode, and then one to a lean mode. With these years the plan only just
+// holds: it breaks if any of them is a year later.
 pub fn open_two_changes(
   first_year: Int = 2073,
   second_year: Int = 2078,
@@ -57,6 +59,7 @@ pub fn notices(tab: BrowserTab) -> List<Text> {
 }
 
 // Returns the year and "Sent so far".
-pub fn standing(tab: BrowserTab) -> List<Text> {
-  tab.texts(css(".standing div:first-child dd, .total"))
+pub fn year_and_total(tab: BrowserTab) -> (Int, Text) {
+  [total] = tab.texts(css(".total")) else panic("expected one total")
+  (present_year(tab), total)
 }

@@ -1,4 +1,5 @@
 import test_tabs { BrowserTab, css, open_tab }
+import ../browsing { Download, dialog_lines, download_sheet, expect_printed_whole_and_alone }
 
 with test_tabs
 
@@ -10,9 +11,7 @@ fn rows(tab: BrowserTab, section: Int) -> List<Text> {
 // Returns each line of the back-out, once it's seen that the file ends with the same ones.
 fn back_out(tab: BrowserTab) -> List<Text> {
   shown = tab.texts(css(".subsection :is(h4, p, tr)")).filter(line => not line.is_empty())
-  tab.click("Download")
-  file = tab.downloads().last() else panic("expected a download")
-  lines = file.text().lines().map(line => line.words().list().join(" ").lower_ascii())
+  lines = download_sheet(tab).lines.map(line => line.lower_ascii())
   expect lines[(lines.find("back-out") else lines.size)..] == shown.map(line => line.lower_ascii())
   shown
 }
@@ -55,10 +54,8 @@ test "the sheet downloads as text" {
   tab = open_tab("/")
   tab.click("Mode sheet")
   expect tab.is_visible("The probe is already in this mode.")
-  tab.click("Download")
-  [file] = tab.downloads() else panic("expected one download")
-  expect file.name == "petrel-mode-2071.txt"
-  lines = file.text().lines().map(line => line.words().list().join(" "))
+  Download { name, lines } = download_sheet(tab)
+  expect name == "petrel-mode-2071.txt"
   expect lines[..4] == [
     "PETREL MODE SHEET, 2071",
     "",
@@ -102,9 +99,7 @@ test "the sheet's order counts each surge, and the file has every row that the s
   expect rows(tab, 3)[4..]
     == ["Link 900 bit/s 743 bit/s", "Sent home 900 bit/s 743 bit/s", "Lost 420 bit/s 577 bit/s"]
 
-  tab.click("Download")
-  [file] = tab.downloads() else panic("expected one download")
-  lines = file.text().lines().map(line => line.words().list().join(" "))
+  lines = download_sheet(tab).lines
   shown = [1, 2, 3, 4].flat_map(section => rows(tab, section))
   expect shown.size == 16 + 12 + 7 + 3
   expect lines.filter(line => shown.has(line)) == shown
@@ -144,19 +139,8 @@ test "any sheet is printed whole, and nothing else is" {
   tab.click("Trade-offs")
   tab.click(each("Tank heater", "Mid-rate radio", "22 years at 0 bit/s"))
   tab.click("Mode sheet")
-  words = css(".sheet :is(h2, h3, h4, p, tr)")
-  on_screen = tab.texts(words)
-  expect on_screen.size > 40
-
-  tab.set_printing(true)
-  expect tab.texts(words) == on_screen
-  expect tab.texts(css("button")) == []
-  expect tab.texts(css(".page :not(.sheet, .sheet *, :has(.sheet))")).all(text => text.is_empty())
-
-  // A box that scrolled would cut its end off.
-  paper = tab.bounding_box(css(".sheet"))
-  expect tab.bounding_boxes(words).all(box => box.y + box.height <= paper.y + paper.height)
-  expect not tab.overflows_horizontally(css(".sheet"))
+  expect dialog_lines(tab).size > 40
+  expect_printed_whole_and_alone(tab)
 }
 
 test "a draft's sheet has a back-out, which the tab doesn't, and it goes with the draft" {

@@ -1,7 +1,7 @@
 import test_tabs { BrowserTab, css }
 import ./planning {
-  enter, marks, notices, open_plan, open_two_changes, power_field, spans, standing, upshot,
-  warmth_field,
+  enter, marks, notices, open_plan, open_two_changes, power_field, spans, upshot, warmth_field,
+  year_and_total,
 }
 
 with test_tabs
@@ -38,7 +38,7 @@ test "fewer changes send less, and with none the plan has to end sooner" {
   expect suggested(tab)[0] == "No plan fits. The latest end year that would is 2072."
   enter(tab, power_field, "5000")
   expect suggested(tab)[0] == "No plan fits, whatever the end year."
-  expect standing(tab) == ["2071", "0.0 Gbit"]
+  expect year_and_total(tab) == (2071, "0.0 Gbit")
 }
 
 test "a suggestion keeps the reserves and the ticked instruments" {
@@ -98,7 +98,7 @@ test "following the best plan scores 100%" {
     tab.click("Next step")
   }
 
-  expect standing(tab) == ["2092", "533.8 Gbit"] and tab.is_disabled("Next step")
+  expect year_and_total(tab) == (2092, "533.8 Gbit") and tab.is_disabled("Next step")
   tab.click("Log")
   expect tab.texts(css(".score b")) == ["533.8 Gbit", "100%"]
 }
