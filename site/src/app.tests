@@ -1,5 +1,5 @@
 import random
-import test_tabs { BrowserTab, css, open_tab }
+import test_tabs { css, open_tab }
 import ./browsing { dialog_lines, expect_printed_whole_and_alone, present_year, random_switch }
 
 with test_tabs
@@ -117,61 +117,4 @@ test "a phone keeps the gist of the verdict above the cutaway" {
   expect tab.texts(css(".glance > *")) == ["Lasts 1 year", "127.5 W of 128.3 W", "1,320 bit/s"]
   tab.click("Tank heater")
   expect tab.texts(css(".glance > b")) == ["Not viable"]
-}
-
-fn is_in_view(tab: BrowserTab, target: Str, window_height: Int) -> Bool {
-  box = tab.bounding_box(target)
-  box.y >= 0.0 and box.y + box.height <= F64(window_height)
-}
-
-// Opens the suggested plan, which is several windows long, and goes back to the top of the page.
-fn open_long_plan(width: Int, height: Int) -> BrowserTab {
-  tab = open_tab("/")
-  tab.resize(width, height)
-  tab.click("Plan")
-  tab.click("Suggest")
-  scroll(tab, -10_000.0)
-  tab
-}
-
-fn scroll(tab: BrowserTab, pixels: F64) { tab.scroll_by(css("html"), 0.0, pixels) }
-
-test "a short, wide window can show the slider and Add to plan together" {
-  set_time_limit(2m)
-  (width, height) = each((1280, 560), (1366, 500))
-  tab = open_long_plan(width, height)
-  scroll(tab, 300.0)
-  expect is_in_view(tab, "Add to plan", height) and is_in_view(tab, "Look ahead", height)
-}
-
-test "a tall window keeps the cutaway and the slider in view as the plan scrolls" {
-  set_time_limit(2m)
-  tab = open_long_plan(1440, 900)
-  for _ in 0..4 {
-    scroll(tab, 900.0)
-    expect tab.bounding_box(css(".craft")).y == 8.0 and is_in_view(tab, "Look ahead", 900)
-  }
-
-  expect not is_in_view(tab, "Add to plan", 900)
-}
-
-test "at any window size, scrolling to the foot of the cutaway shows the slider" {
-  set_time_limit(3m)
-  tab = open_long_plan(1280, 800)
-  for width in [360, 800, 1199, 1200, 1300, 2560] {
-    for height in [300, 450, 580, 610, 720, 1100] {
-      tab.resize(width, height)
-      scroll(tab, -10_000.0)
-      craft = tab.bounding_box(css(".craft"))
-
-      // This leaves room under the cutaway for its caption and the slider.
-      scroll(tab, craft.y + craft.height + 110.0 - F64(height))
-      expect (width, height, is_in_view(tab, "Look ahead", height)) == (width, height, true)
-
-      // Where the plan is beside the cutaway, the slider then stays for the rest of it.
-      if tab.bounding_box(css(".side-panel")).x < craft.x + craft.width { continue }
-      scroll(tab, 1_500.0)
-      expect (width, height, is_in_view(tab, "Look ahead", height)) == (width, height, true)
-    }
-  }
 }

@@ -1,3 +1,4 @@
+// A switch's preview: its words in the caption, and its changes of temperature in the bays.
 import random
 import test_tabs { BrowserTab, css, open_tab, wait }
 import ../browsing { present_year, random_switch }
@@ -13,6 +14,30 @@ with test_tabs
 fn point_at(tab: BrowserTab, switch: Str) -> Text {
   tab.hover(switch)
   tab.texts(css(".caption")).join("")
+}
+
+test "pointing at a switch shows what it would do, and changes nothing" {
+  tab = open_tab("/")
+  tab.hover("Camera")
+  expect tab.texts(css(".caption"))
+    == ["Camera off would save 11.2 W, send home 800 bit/s, and last 8 years."]
+  expect tab.texts(css(".bay-optics .supposed")) == ["▼20.2"]
+  tab.hover("Tank heater")
+  expect tab.texts(css(".caption"))
+    == ["Tank heater on would cost 6.4 W, send home 1,320 bit/s, and not be viable."]
+  expect tab.texts(css(".bay-tank .supposed")) == ["▲8.5"]
+  tab.hover(css(".verdict"))
+  expect tab.count(css(".change")) == 0
+  expect tab.texts(css(".verdict h2")) == ["Lasts 3 years"]
+}
+
+test "the preview counts from the present year" {
+  tab = open_tab("/")
+  tab.click("Fly to 2073")
+  tab.hover("Mid-rate radio")
+  expect tab.has_text(css(".caption"), "would save 14.9 W, send home 850 bit/s")
+  tab.hover("Camera")
+  expect tab.has_text(css(".caption"), "and last 6 years.")
 }
 
 test "a preview gives the rate in the slider's year, and counts the lifetime from it" {

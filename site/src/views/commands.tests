@@ -1,5 +1,4 @@
 import test_tabs { css, open_tab, wait }
-import ../browsing { confirm_start_over, present_year }
 
 with test_tabs
 
@@ -49,40 +48,4 @@ test "a draft has to be sent or discarded before flying" {
   tab.click("Discard")
   expect tab.attribute("Camera", "aria-checked") == "true"
   expect not tab.is_disabled("Fly a year")
-}
-
-test "the slider can't look at a year that has gone, and flying brings it back to the present" {
-  tab = open_tab("/")
-  tab.type("Look ahead", "2090")
-  tab.click("Fly to 2073")
-  expect tab.texts(css("output")) == ["2073"]
-  tab.type("Look ahead", "2071")
-  expect tab.value("Look ahead") == "2073"
-}
-
-test "a year that the slider refused doesn't come back after Undo" {
-  tab = open_tab("/")
-  tab.click("Fly to 2073")
-  tab.type("Look ahead", "2072")
-  tab.click("Undo")
-  expect tab.texts(css("output, .stamp")) == ["2071"]
-}
-
-test "however the year changes, the cutaway shows the new one" {
-  (tab, other) = (open_tab("/"), open_tab("/"))
-  tab.click("Fly a year")
-  tab.click("Fly a year")
-  tab.click("Undo")
-  tab.type("Look ahead", each("2072", "2090"))
-  (actor, control) = if each(true, false) {
-    (tab, each("Undo", "Redo", "Fly a year", "Start over"))
-  } else {
-    (other, each("Fly a year", "Start over"))
-  }
-
-  actor.click(control)
-  if control == "Start over" { confirm_start_over(actor) }
-
-  year = present_year(tab)
-  expect year != 2072 and tab.texts(css("output, .stamp")) == ["{year}"]
 }

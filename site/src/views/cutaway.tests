@@ -60,3 +60,14 @@ test "a bay's color follows its temperature" {
   // At 11.663°, the starboard bay is five ninths of the way from the shade for 5° to that for 17°.
   expect (tab.attribute(css(".bay-starboard_side"), "style") else "").contains("rgb(58, 62, 112)")
 }
+
+test "the cutaway marks a cold instrument and an overloaded generator" {
+  tab = open_tab("/")
+  tab.type("Look ahead", "2073")
+  expect tab.count(css(".overload, .switch.frozen")) == 0
+  tab.type("Look ahead", "2074")
+  expect tab.is_visible("Overloaded")
+  tab.click("High-rate radio")
+  tab.click("Spectrometer")
+  expect tab.texts(css(".switch.frozen .name")) == ["Camera"]
+}

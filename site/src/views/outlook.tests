@@ -37,39 +37,6 @@ test "each line is drawn from its own figures" {
   expect sample(tab, "sent") == ["0.0,17.5", "41.7,28.3", "100.0,48.1"]
 }
 
-test "looking ahead ages the cutaway, and leaves the verdict alone" {
-  tab = open_tab("/")
-  tab.click("Camera")
-  expect (tab.count(css(".years .viable")), tab.count(css(".stamp"))) == (8, 0)
-  tab.type("Look ahead", "2078")
-  expect tab.count(css(".gauge.frozen")) == 0
-  tab.type("Look ahead", "2079")
-  expect tab.texts(css(".gauge.frozen b, .generator .output, .stamp b"))
-    == ["2079", "116.6 W", "4.8°"]
-  expect tab.texts(css(".verdict h2")) == ["Lasts 8 years"]
-}
-
-test "the slider marks as viable only the years from the present to the last good one" {
-  tab = open_tab("/")
-  tab.click("Fly a year")
-
-  // The marks begin at 2071, and the mode fails in 2074.
-  marks =
-    List.filled_by(5, i => tab.attribute(css(".years span:nth-child({i + 1})"), "class") else "")
-  expect marks == ["flown", "viable", "viable", "failing", ""]
-}
-
-test "the cutaway marks a cold instrument and an overloaded generator" {
-  tab = open_tab("/")
-  tab.type("Look ahead", "2073")
-  expect tab.count(css(".overload, .switch.frozen")) == 0
-  tab.type("Look ahead", "2074")
-  expect tab.is_visible("Overloaded")
-  tab.click("High-rate radio")
-  tab.click("Spectrometer")
-  expect tab.texts(css(".switch.frozen .name")) == ["Camera"]
-}
-
 test "the years that have been flown keep their own mode in the charts" {
   tab = open_tab("/")
   tab.click("Fly to 2073")

@@ -28,35 +28,11 @@ test "a mode that chills a line isn't called viable, though it has power to spar
     == ["2071 The starboard line is at 0.6°, below its limit of 5.0°."]
 }
 
-test "pointing at a switch shows what it would do, and changes nothing" {
-  tab = open_tab("/")
-  tab.hover("Camera")
-  expect tab.texts(css(".caption"))
-    == ["Camera off would save 11.2 W, send home 800 bit/s, and last 8 years."]
-  expect tab.texts(css(".bay-optics .supposed")) == ["▼20.2"]
-  tab.hover("Tank heater")
-  expect tab.texts(css(".caption"))
-    == ["Tank heater on would cost 6.4 W, send home 1,320 bit/s, and not be viable."]
-  expect tab.texts(css(".bay-tank .supposed")) == ["▲8.5"]
-  tab.hover(css(".verdict"))
-  expect tab.count(css(".change")) == 0
-  expect tab.texts(css(".verdict h2")) == ["Lasts 3 years"]
-}
-
 test "a draft that shortens the flight says so" {
   tab = open_tab("/")
   tab.click("Dust counter")
   tab.click("Optics heater")
   expect tab.texts(css(".headline > *")) == ["Lasts 2 years", "1 year less than the present mode"]
-}
-
-test "the preview counts from the present year" {
-  tab = open_tab("/")
-  tab.click("Fly to 2073")
-  tab.hover("Mid-rate radio")
-  expect tab.has_text(css(".caption"), "would save 14.9 W, send home 850 bit/s")
-  tab.hover("Camera")
-  expect tab.has_text(css(".caption"), "and last 6 years.")
 }
 
 test "nothing on the page calls a mode viable with its line at 4.9996°" {
