@@ -5,9 +5,8 @@ p { margin: 0 }
 
 .adding, .following { display: flex; align-items: center; gap: 0.7rem }
 :is(.adding, .following) button { flex: none }
-:is(.adding, .following) p { color: var(--faint); font-size: 0.85rem }
+.adding p { color: var(--faint); font-size: 0.85rem }
 .following { flex-wrap: wrap }
-.following p { flex: 1 1 9rem }
 
 h3 { margin: 0; color: var(--fuel); font-size: 1.1rem }
 .broken h3 { color: var(--alarm) }
