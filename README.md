@@ -185,7 +185,7 @@ These are only tested:
 
 Suggest should answer within two seconds, which was only measured by hand. Its largest search took
 0.2 to 0.3 seconds in Chromium, and 1.9 with the processor slowed six times. That it picks the mode
-of least power among equals has no proof, and no test of its own.
+of least power among equals is only tested.
 
 A saved flight is checked against the rules each time that it's loaded, and isn't read if it breaks
 one. The page then says so, and starts a new one.

@@ -9,6 +9,11 @@ pub fn present_year(tab: BrowserTab) -> Int {
   shown.to_int() else panic("expected a year")
 }
 
+// Returns the first sentence of each notice.
+pub fn notices(tab: BrowserTab) -> List<Text> {
+  tab.texts(css(".toast")).map(text => "{text.cut('.').0}.")
+}
+
 // Answers yes to the question that Start over asks.
 pub fn confirm_start_over(tab: BrowserTab) { tab.click(css("dialog button", text: "Start over")) }
 

@@ -1,6 +1,6 @@
 import random
 import test_tabs { BrowserTab, css }
-import ./browsing { dialog_lines, download_sheet, expect_printed_whole_and_alone }
+import ./browsing { dialog_lines, download_sheet, expect_printed_whole_and_alone, present_year }
 import ./rules/mode { Mode }
 import ./rules/plan { Change }
 import ./rules/tradeoffs { offers }
@@ -15,7 +15,7 @@ with test_tabs
 fn read_sheet(tab: BrowserTab) -> List<Text> {
   tab.click("Plan sheet")
   file = download_sheet(tab)
-  expect file.name == "petrel-plan-2071.txt"
+  expect file.name == "petrel-plan-{present_year(tab)}.txt"
   in_file = file.lines.filter(line => not line.is_empty())
   shown = dialog_lines(tab).filter(line => not line.is_empty())
   marked = tab.texts(css(".sheet .mark"))
@@ -85,6 +85,27 @@ test "the sheet and its file give the terms, and each leg's devices, figures and
     "6. Switch on the spectrometer 115,810 mW 2,681 mW",
     "7. Switch on the magnetometer 114,680 mW 3,811 mW",
     "8. Switch on the keel heater 118,480 mW 11 mW",
+  ]
+}
+
+test "a plan that starts and ends in a later year has one leg, and counts what has been sent" {
+  tab = open_plan()
+  tab.click("Fly to 2073")
+  enter(tab, "End year", "2073")
+  lines = read_sheet(tab)
+  expect lines[..2] == ["Petrel plan sheet, 2073", "Holds to 2073, with 83.3 Gbit sent in all."]
+  expect lines[3..] == [
+    "On in every suggested leg: nothing is ticked.",
+    "Term Value",
+    "Sent so far 83.3 Gbit",
+    "End year 2073",
+    "Power reserve 0 mW",
+    "Warmth reserve 0°",
+    "Most changes to suggest 21",
+    "2073",
+    "Running: Command receiver, Flight computer, High-rate radio, Camera, Spectrometer, Plasma probe, Magnetometer, Ray telescope, Dust counter, Port heater, Keel heater.",
+    "Sends 0.0 Gbit, with 836 mW and 6.1° to spare.",
+    "The probe is already in this mode.",
   ]
 }
 

@@ -1,7 +1,7 @@
 // A switch's preview: its words in the caption, and its changes of temperature in the bays.
 import random
 import test_tabs { BrowserTab, css, open_tab, wait }
-import ../browsing { present_year, random_switch }
+import ../browsing { notices, present_year, random_switch }
 import ../rules/craft { Bay }
 import ../rules/forecast { is_viable }
 import ../rules/mode { Mode }
@@ -52,6 +52,16 @@ test "a preview gives the rate in the slider's year, and counts the lifetime fro
     tab.type("Look ahead", "{year}")
     expect point_at(tab, "Mid-rate radio") == said
   }
+}
+
+test "even in a later year, a vital device has nothing to preview, and a press leaves it on" {
+  tab = open_tab("/")
+  tab.type("Look ahead", "2082")
+  expect point_at(tab, "Command receiver") == "Command receiver is never switched off."
+  expect tab.count(css(".change")) == 0
+  tab.click("Flight computer")
+  expect tab.attribute("Flight computer", "aria-checked") == "true"
+  expect notices(tab) == ["Flight computer stays on."] and tab.is_disabled("Undo")
 }
 
 fn shown_mode(tab: BrowserTab) -> Mode {

@@ -49,3 +49,16 @@ test "a draft has to be sent or discarded before flying" {
   expect tab.attribute("Camera", "aria-checked") == "true"
   expect not tab.is_disabled("Fly a year")
 }
+
+test "the line under Send to probe follows a draft until its order has played" {
+  tab = open_tab("/")
+  line = css(".commands p")
+  at_rest: List<Text> = ["Fly on in this mode, or press the switches to draft another."]
+  expect tab.texts(line) == at_rest
+  tab.click("Mid-rate radio")
+  expect tab.texts(line) == ["It takes 2 commands. Send or discard the draft to fly on."]
+  tab.click("Send to probe")
+  expect tab.texts(line) == ["The probe is switching…"]
+  wait(2s)
+  expect tab.texts(line) == at_rest
+}

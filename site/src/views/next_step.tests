@@ -1,8 +1,7 @@
 import test_tabs { BrowserTab, css, wait }
-import ../browsing { present_year }
+import ../browsing { notices, present_year }
 import ./planning {
-  add_draft, enter, notices, open_plan, open_two_changes, power_field, spans, upshot,
-  year_and_total,
+  add_draft, enter, open_plan, open_two_changes, power_field, spans, upshot, year_and_total,
 }
 
 with test_tabs
@@ -103,6 +102,15 @@ test "Next step enters or refuses what's typed in End year, and flies at another
   expect notices(tab) == ["End year must be a whole number from 2071 to 2092."]
   expect tab.value("End year") == "2073"
   expect present_year(tab) == 2071 and preview(tab).1 == to_2073
+  tab.click("Next step")
+  expect present_year(tab) == 2073
+}
+
+test "typing the end year that's already entered doesn't hold up Next step" {
+  tab = open_plan()
+  enter(tab, "End year", "2073")
+  tab.type("End year", "2073")
+  expect preview(tab) == (true, ["Flies to 2073, the end year, and sends no commands."])
   tab.click("Next step")
   expect present_year(tab) == 2073
 }

@@ -76,6 +76,26 @@ test "a draft that would freeze a line has no commands in the tab, on the sheet 
     == [["Switch off the dust counter", "123,320 mW"], there_and_back, there_and_back]
 }
 
+test "a cold draft whose surge wouldn't fit either is refused for the surge" {
+  tab = open_tab("/")
+  tab.click("Trade-offs")
+  tab.click("16 years at 900 bit/s")
+  tab.click("Send to probe")
+  wait(30s)
+  for _ in 2071..2079 { tab.click("Fly a year") }
+  tab.click("Switching order")
+  for switch in ["High-rate radio", "Spectrometer", "Port heater", "Starboard heater"] {
+    tab.click(switch)
+  }
+
+  expect tab.texts(css(".verdict h2, .faults li"))
+    == ["Not viable", "2079 The starboard line is at 1.4°, below its limit of 5.0°."]
+  none_listed: List<Text> = [
+    "There's too little power for the dust counter's start-up surge, even with other devices paused.",
+  ]
+  expect listings(tab) == [none_listed, none_listed, none_listed]
+}
+
 test "whatever is drafted, sent or undone, commands are listed just for a viable draft" {
   set_time_limit(2m)
   tab = open_tab("/")

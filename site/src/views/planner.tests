@@ -1,7 +1,7 @@
 import test_tabs { BrowserTab, css, open_tab }
-import ../browsing { confirm_start_over }
+import ../browsing { confirm_start_over, notices }
 import ./planning {
-  add_draft, enter, marks, notices, open_plan, open_two_changes, power_field, spans, steps, upshot,
+  add_draft, enter, marks, open_plan, open_two_changes, power_field, spans, steps, upshot,
   warmth_field, year_and_total,
 }
 
@@ -74,6 +74,16 @@ test "a plan that breaks in its last leg keeps the earlier commands" {
   expect spans(tab) == ["2071–2073", "2073–2077"]
   tab.click("Undo")
   expect spans(tab) == ["2071–2073", "2073–2078", "2078–2087"]
+}
+
+test "an earlier end year names all the changes that it drops" {
+  tab = open_plan()
+  tab.click("Suggest")
+  enter(tab, "End year", "2087")
+  expect notices(tab)
+    == ["The changes for 2088, 2089, 2090 are outside the plan's years, and were dropped."]
+  expect spans(tab).last() == "2087"
+  expect upshot(tab) == ["Holds to 2087, with 500.5 Gbit sent in all."]
 }
 
 test "if both of a year's modes fail in it, the faults of each are named" {

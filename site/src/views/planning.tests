@@ -54,10 +54,6 @@ pub fn marks(tab: BrowserTab) -> List<List<Text>> {
   List.filled_by(spans(tab).size, i => tab.texts(css(".leg:nth-child({i + 1}) .badge")))
 }
 
-pub fn notices(tab: BrowserTab) -> List<Text> {
-  tab.texts(css(".toast")).map(text => "{text.cut('.').0}.")
-}
-
 // Returns the year and "Sent so far".
 pub fn year_and_total(tab: BrowserTab) -> (Int, Text) {
   [total] = tab.texts(css(".total")) else panic("expected one total")

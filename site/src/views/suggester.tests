@@ -1,6 +1,7 @@
 import test_tabs { BrowserTab, css }
+import ../browsing { notices }
 import ./planning {
-  enter, marks, notices, open_plan, open_two_changes, power_field, spans, upshot, warmth_field,
+  enter, marks, open_plan, open_two_changes, power_field, spans, upshot, warmth_field,
   year_and_total,
 }
 
@@ -66,6 +67,37 @@ test "a suggestion keeps the reserves and the ticked instruments" {
   tab.reload()
   tab.click("Plan")
   expect suggested(tab)[1] == "Holds to 2087, with 397.6 Gbit sent in all."
+}
+
+// Returns the devices that each leg runs, besides the vital ones.
+fn running(tab: BrowserTab) -> List<Text> {
+  List.filled_by(spans(tab).size, i => {
+    tab.attribute(css(".leg:nth-child({i + 1}) .devices"), "aria-label")
+      else panic("expected names")
+  })
+}
+
+// With the port heater or the keel heater, the second leg would send as much.
+test "among modes that send as much, a suggestion takes the one of least power" {
+  tab = open_plan()
+  enter(tab, "End year", "2075")
+  expect suggested(tab)
+    == ["The best plan makes 1 change.", "Holds to 2075, with 166.6 Gbit sent in all."]
+  expect spans(tab) == ["2071–2072", "2072–2075"]
+  expect running(tab)[1]
+    == "High-rate radio, Camera, Spectrometer, Plasma probe, Magnetometer, Ray telescope, Dust counter"
+  expect tab.texts(css(".spare"))[1].contains(" with 4,844 mW and ")
+}
+
+test "if every mode would send nothing, a suggestion takes the one of least power" {
+  tab = open_plan()
+  enter(tab, "End year", "2071")
+  enter(tab, power_field, "4,901")
+  tab.click("Suggest")
+  expect running(tab) == [
+    "Plasma probe, Magnetometer, Ray telescope, Dust counter, Tank heater, Keel heater, Starboard heater",
+  ]
+  expect tab.texts(css(".spare")) == ["Sends 0.0 Gbit, with 48,970 mW and 0.4° to spare."]
 }
 
 test "a tick, a number and a suggestion are one Undo each" {
