@@ -4,35 +4,41 @@ import ../desk
 import ../rules/following { preview_step }
 import ../wording { describe_preview }
 
-pub view NextStep(is_end_unentered: Bool) {
-  live words = if is_end_unentered {
+// A press does what the words said as it began, or else nothing. They can change before it ends,
+// when another tab changes the plan or the press itself enters the end year.
+pub view NextStep(unentered_end: Text?) {
+  live is_end_unentered = unentered_end is some(typed) and typed != "{desk.plan.end}"
+  live words = if @is_end_unentered {
     "The end year hasn't been entered. Press to enter it."
   } else {
     describe_preview(preview_step(desk.mission, desk.plan, desk.plan_review), desk.year)
   }
 
-  // The plan can change between the start of a press and its click. A field is entered as the press
-  // takes the focus from it, which is after on.mousedown, but before on.pointerdown.
-  var words_at_press: Text? = none
+  // There's no promise if the press began while the button was disabled.
+  var promise: Text? = none
 
-  fn finish_press(is_by_pointer: Bool) {
-    // A disabled button doesn't hear a press begin, and a click by voice has no beginning.
-    is_as_said = @words_at_press.take().map(said => said == @words) else (not is_by_pointer)
-    if is_end_unentered {
-      // Not every click takes the focus from the field by itself.
-      Window.focus("next-step")
-    } else if is_as_said {
-      desk.follow_plan()
-    }
+  fn begin_press() { @promise = @words }
+
+  fn finish_press() {
+    is_as_promised = @promise.take() == @words
+    if @is_end_unentered { enter_end_year() } else if is_as_promised { desk.follow_plan() }
   }
 
+  // A field enters its text as the focus leaves it.
+  fn enter_end_year() { Window.focus("next-step") }
+
+  // A pointer's press begins at mousedown, which is the last event before the focus moves. A click
+  // with no pointer or key, as by voice, begins and ends at once.
   <button
     id="next-step"
-    disabled={not desk.can_follow and not is_end_unentered}
+    disabled={not desk.can_follow and not @is_end_unentered}
     aria-describedby="step-preview"
-    on.mousedown={@words_at_press = @words}
-    on.keydown={if not event.repeat { @words_at_press = @words }}
-    on.click={finish_press(event.click_count > 0)}
+    on.mousedown={begin_press()}
+    on.keydown={if not event.repeat { begin_press() }}
+    on.click={
+      if event.click_count == 0 and @promise is none { begin_press() }
+      finish_press()
+    }
   >
     <Icon name={icons.step_forward}/>
     "Next step"

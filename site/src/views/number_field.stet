@@ -1,17 +1,18 @@
 // A field for a whole number, which keeps the old one if what's typed won't do.
 import widgets/toasts
 
-// on.type sends the text as it's typed, and then none once it has been entered or dropped.
-pub view NumberField(label: Str, number: Int, low: Int, high: Int, on.type: Text?, on.enter: Int) {
-  var unentered: Text? = none
-
-  fn hold(typed: Text?) {
-    @unentered = typed
-    on.type(typed)
-  }
-
+// `unentered` is the text that's been typed and not yet entered. A caller that has to know it passes
+// a var, and otherwise the field has its own.
+pub view NumberField(
+  label: Str,
+  number: Int,
+  low: Int,
+  high: Int,
+  edit unentered: Text? = none,
+  on.enter: Int,
+) {
   fn enter(typed: Str) {
-    hold(none)
+    @unentered = none
     if whole_number(typed) is some(entered) and low <= entered <= high {
       on.enter(entered)
     } else {
@@ -24,9 +25,9 @@ pub view NumberField(label: Str, number: Int, low: Int, high: Int, on.type: Text
     <input
       inputmode="numeric"
       value={@unentered else "{number}"}
-      on.input={hold(value)}
+      on.input={@unentered = value}
       on.change={enter(value)}
-      on.blur={hold(none)}
+      on.blur={@unentered = none}
     />
   </label>
 }

@@ -11,7 +11,7 @@ import ./planned_leg { PlannedLeg }
 import ./suggester { Suggester }
 
 pub view Planner(on.show_sheet) {
-  var typed_end: Text? = none
+  var unentered_end: Text? = none
   live found = desk.plan_review
   live can_add = desk.shown_year <= desk.plan.end
 
@@ -22,7 +22,7 @@ pub view Planner(on.show_sheet) {
         number={desk.plan.end}
         low={desk.year}
         high={last_end_year}
-        on.type={@typed_end = value}
+        unentered={edit @unentered_end}
         on.enter={desk.set_end_year(value)}
       />
       <NumberField
@@ -55,7 +55,7 @@ pub view Planner(on.show_sheet) {
       </p>
     </div>
     <div class="following">
-      <NextStep is_end_unentered={@typed_end is some(typed) and typed != "{desk.plan.end}"}/>
+      <NextStep unentered_end={@unentered_end}/>
       <button on.click={on.show_sheet()}><Icon name={icons.file_text}/>"Plan sheet"</button>
     </div>
     <div class="upshot" class.broken={@found.finding is :broken(_)} role="status">

@@ -177,6 +177,16 @@ test "two tabs work on one plan" {
   expect other.is_disabled("Undo")
 }
 
+test "each field keeps its own typing, even while another tab changes the plan" {
+  (tab, other) = (open_plan(), open_plan())
+  tab.type(power_field, "375")
+  enter(other, power_field, "900")
+  expect [power_field, warmth_field, "Most changes", "End year"].map(field => tab.value(field))
+    == ["375", "0", "21", "2092"]
+  tab.press("enter")
+  expect other.value(power_field) == "375"
+}
+
 test "a reserve marks the legs that have less to spare, and the plan still holds" {
   tab = open_two_changes()
   (power, warmth) = ("Below the power reserve", "Below the warmth reserve")
