@@ -4,7 +4,7 @@ import storage
 import extra/undo
 import widgets/toasts
 import ./rules/craft { Device }
-import ./rules/following { has_next_step, next_step }
+import ./rules/following { has_next_step, take_step }
 import ./rules/forecast { first_failure }
 import ./rules/generator { Year, first_year }
 import ./rules/mission { Mission, inherited }
@@ -30,7 +30,7 @@ live slot = storage.slot("petrel", Saved {}, on.outside_change: adopt_other_tab(
 var history = undo.History<Saved>.new()
 
 // The switch that the pointer or the focus is on.
-pub var eyed: Device? = none
+var eyed: Device? = none
 
 // The cutaway can show the draft as it would be in a later year, until the present one changes.
 var future_year: Year? = none
@@ -61,9 +61,15 @@ pub live is_replaying = play_replay.running
 // The positions of the switches in the cutaway.
 pub live switches = @replay.map(it => it.order.mode_after(it.steps_done)) else @draft
 
-// The switch whose effect is shown before it's pressed. There's none while an order plays, since
-// the switches don't show the draft then.
-pub live previewed = if @is_replaying { none } else { @eyed }
+// A preview shows what a switch would do before it's pressed. It's withheld while an order plays,
+// since the switches don't show the draft then.
+pub type Preview = idle | withheld | of(Device)
+
+pub live preview: Preview = match @eyed {
+  none => :idle
+  some(_) if @is_replaying => :withheld
+  some(device) => :of(device)
+}
 
 pub type Route = open(Order) | blocked(Obstacle)
 
@@ -99,7 +105,7 @@ pub fn send_draft() {
 
 pub fn follow_plan() {
   if not @can_follow { return }
-  done = next_step(@mission, @plan) catch _ { panic("a plan that holds is never refused") }
+  done = take_step(@mission, @plan) catch _ { panic("a plan that holds is never refused") }
   save_step(Saved { mission: done.mission, draft: done.mission.present, plan: done.plan })
   if done.order is some(order) { show_sent(order) }
 }

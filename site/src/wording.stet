@@ -1,6 +1,6 @@
 // Puts the rules' figures into words.
 import ./rules/craft { cold_limit, fuel_limit }
-import ./rules/following { Preview }
+import ./rules/following { NextStep }
 import ./rules/forecast { Fault, faults }
 import ./rules/generator { Year, available_power }
 import ./rules/mission { Leg }
@@ -109,8 +109,8 @@ pub fn describe_commands(order: Order, year: Year) -> Text {
   "{count} in {year}, when the generator gives {milliwatts(order.available)}:"
 }
 
-pub fn describe_preview(preview: Preview, present: Year) -> Text {
-  match preview {
+pub fn describe_next_step(step: NextStep, present: Year) -> Text {
+  match step {
     :send(year, 0) if year == present =>
       "Sends no commands this year, as the probe is already in the planned mode."
     :send(year, 0) =>

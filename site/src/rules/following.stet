@@ -13,9 +13,9 @@ pub fn has_next_step(mission: Mission, plan: Plan, found: Review) -> Bool {
 }
 
 // What the next step will do, or why there's none.
-pub type Preview = send(year: Year, commands: Int) | fly(year: Year) | broken | finished
+pub type NextStep = send(year: Year, commands: Int) | fly(year: Year) | broken | finished
 
-pub fn preview_step(mission: Mission, plan: Plan, found: Review) -> Preview {
+pub fn foresee_step(mission: Mission, plan: Plan, found: Review) -> NextStep {
   claim (result is :send(_, _) | :fly(_)) == has_next_step(mission, plan, found)
   claim (result is :broken) == (found.finding is :broken(_))
 
@@ -29,7 +29,7 @@ pub fn preview_step(mission: Mission, plan: Plan, found: Review) -> Preview {
 }
 
 // Flies to the next change and sends it, or to the end year if there's none left.
-pub fn next_step(mission: Mission, plan: Plan) -> Progress {
+pub fn take_step(mission: Mission, plan: Plan) -> Progress {
   require plan.is_from(mission.year())
 
   // A plan that holds is never refused, and the step sends the first change's listed commands.
@@ -37,14 +37,14 @@ pub fn next_step(mission: Mission, plan: Plan) -> Progress {
     succeeds and result.order == listed.order_for(plan, 0)
   }
 
-  // It does just what its preview said.
+  // It does just what was foreseen.
   claim if review(mission, plan) returns listed
-      and preview_step(mission, plan, listed) returns :send(year, commands) {
+      and foresee_step(mission, plan, listed) returns :send(year, commands) {
     succeeds and result.mission.year() == year and result.order?.steps.size == commands
   }
 
   claim if review(mission, plan) returns listed
-      and preview_step(mission, plan, listed) returns :fly(year) {
+      and foresee_step(mission, plan, listed) returns :fly(year) {
     succeeds and result.mission.year() == year and result.order is none
   }
 

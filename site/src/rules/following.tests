@@ -47,7 +47,7 @@ test "a plan holds just when it can be flown, and then sends its commands and it
     orders = listed.figures[listed.figures.size - plan.changes.size..].map(it => it.order)
     var sent = List<Order>()
     while has_next_step(mission, plan, review(mission, plan)) {
-      progress = next_step(mission, plan)
+      progress = take_step(mission, plan)
       (mission, plan) = (progress.mission, progress.plan)
       if progress.order is some(order) { sent.push(order) }
     }

@@ -7,15 +7,14 @@ import ../wording { bit_rate, watts, years }
 
 pub view Caption() {
   <p class="caption">
-    if desk.previewed is some(device) {
-      <WhatIf device={device}/>
-    } else if desk.eyed is not none {
-      "The probe is switching, so there's no preview yet."
-    } else if desk.is_changed {
-      "▲ and ▼ show how each bay differs from the present mode, in °C."
-    } else {
-      <b>"Press a switch."</b>
-      " Whatever you turn off saves power, and stops warming its neighbors."
+    match desk.preview {
+      :of(device) => <WhatIf device={device}/>
+      :withheld => "The probe is switching, so there's no preview yet."
+      :idle if desk.is_changed => "▲ and ▼ show how each bay differs from the present mode, in °C."
+      :idle => {
+        <b>"Press a switch."</b>
+        " Whatever you turn off saves power, and stops warming its neighbors."
+      }
     }
   </p>
 }

@@ -2,7 +2,7 @@
 .buttons button { padding-inline: 0.65rem; font-size: 0.93rem; white-space: nowrap }
 .buttons button:last-child { min-width: 6.2rem }
 .end { justify-self: end }
-.next { margin: 0.4rem 0 0; color: var(--faint); font-size: 0.85rem }
+.advice { margin: 0.4rem 0 0; color: var(--faint); font-size: 0.85rem }
 
 @media (width < 44rem) {
   .buttons { grid-template-columns: 1fr 1fr }

@@ -25,11 +25,11 @@ pub view Commands(on.send, on.fly: Year) {
         if @can_fly { "Fly to {@last_good_year}" } else { "Fly on" }
       </button>
     </div>
-    <p class="next">{next_step(@last_good_year)}</p>
+    <p class="advice">{advice(@last_good_year)}</p>
   </div>
 }
 
-fn next_step(last_good_year: Int) -> Text {
+fn advice(last_good_year: Int) -> Text {
   if desk.is_replaying { return "The probe is switching…" }
   if not desk.is_changed {
     if desk.is_last_year {

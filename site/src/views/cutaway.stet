@@ -28,9 +28,9 @@ pub view Cutaway() {
 
 view Compartment(bay: Bay) {
   live settled = temperature(desk.draft, desk.shown_year, bay)
-  live change = match desk.previewed {
-    some(device) => temperature(desk.draft_if_pressed(device), desk.shown_year, bay) - @settled
-    none => @settled - temperature(desk.mission.present, desk.shown_year, bay)
+  live change = match desk.preview {
+    :of(device) => temperature(desk.draft_if_pressed(device), desk.shown_year, bay) - @settled
+    :idle | :withheld => @settled - temperature(desk.mission.present, desk.shown_year, bay)
   }
 
   live color = heat_color(@settled)
@@ -44,7 +44,7 @@ view Compartment(bay: Bay) {
     <header>
       <h3>{bay.label}</h3>
       if @change.abs() >= 50 {
-        <span class="change" class.colder={@change < 0} class.supposed={desk.previewed is not none}>
+        <span class="change" class.colder={@change < 0} class.supposed={desk.preview is :of(_)}>
           {temperature_change(@change)}
         </span>
       }

@@ -1,17 +1,17 @@
 // The button that follows the plan, and the words that say what a press will do.
 import icons { Icon }
 import ../desk
-import ../rules/following { preview_step }
-import ../wording { describe_preview }
+import ../rules/following { foresee_step }
+import ../wording { describe_next_step }
 
 // A press does what the words said as it began, or else nothing. They can change before it ends,
 // when another tab changes the plan or the press itself enters the end year.
-pub view NextStep(unentered_end: Text?) {
+pub view NextStepButton(unentered_end: Text?) {
   live is_end_unentered = unentered_end is some(typed) and typed != "{desk.plan.end}"
   live words = if @is_end_unentered {
     "The end year hasn't been entered. Press to enter it."
   } else {
-    describe_preview(preview_step(desk.mission, desk.plan, desk.plan_review), desk.year)
+    describe_next_step(foresee_step(desk.mission, desk.plan, desk.plan_review), desk.year)
   }
 
   // There's no promise if the press began while the button was disabled.
@@ -32,7 +32,7 @@ pub view NextStep(unentered_end: Text?) {
   <button
     id="next-step"
     disabled={not desk.can_follow and not @is_end_unentered}
-    aria-describedby="step-preview"
+    aria-describedby="next-step-words"
     on.mousedown={begin_press()}
     on.keydown={if not event.repeat { begin_press() }}
     on.click={
@@ -43,5 +43,5 @@ pub view NextStep(unentered_end: Text?) {
     <Icon name={icons.step_forward}/>
     "Next step"
   </button>
-  <p id="step-preview">{@words}</p>
+  <p id="next-step-words">{@words}</p>
 }

@@ -32,42 +32,43 @@ test "three steps reach the end year with the plan's total" {
   expect tab.texts(css(".log tbody td:first-child")) == ["2071–2072", "2073–2077", "Since 2078"]
 }
 
-fn preview(tab: BrowserTab) -> (Bool, List<Text>) {
-  (tab.is_enabled("Next step"), tab.texts(css("#step-preview")))
+// Returns whether Next step is enabled, and the words beside it.
+fn offered(tab: BrowserTab) -> (Bool, List<Text>) {
+  (tab.is_enabled("Next step"), tab.texts(css("#next-step-words")))
 }
 
 test "the words beside Next step say what it will do, or why it's disabled" {
-  expect preview(open_plan()) == (false, ["The plan is broken, so it can't be followed."])
+  expect offered(open_plan()) == (false, ["The plan is broken, so it can't be followed."])
   tab = open_two_changes(first_year: 2071, second_year: 2073)
-  expect tab.attribute("Next step", "aria-describedby") == "step-preview"
-  expect preview(tab) == (true, ["Sends 2 commands this year."])
+  expect tab.attribute("Next step", "aria-describedby") == "next-step-words"
+  expect offered(tab) == (true, ["Sends 2 commands this year."])
   tab.click("Next step")
-  expect preview(tab) == (true, ["Flies to 2073 and sends 8 commands."])
+  expect offered(tab) == (true, ["Flies to 2073 and sends 8 commands."])
   tab.click("Next step")
-  expect preview(tab) == (true, ["Flies to 2086, the end year, and sends no commands."])
+  expect offered(tab) == (true, ["Flies to 2086, the end year, and sends no commands."])
   tab.click("Next step")
-  expect preview(tab) == (false, ["The plan is finished."])
+  expect offered(tab) == (false, ["The plan is finished."])
   tab.click("Undo")
   enter(tab, "End year", "2087")
-  expect preview(tab) == (false, ["The plan is broken, so it can't be followed."])
+  expect offered(tab) == (false, ["The plan is broken, so it can't be followed."])
 }
 
 test "the words beside Next step count pauses, and tell of a change that has no commands" {
   tab = open_plan()
   enter(tab, "End year", "2073")
   add_draft(tab, 2072)
-  expect preview(tab).1
+  expect offered(tab).1
     == ["Flies to 2072 and sends no commands, as the probe is already in the planned mode."]
   add_draft(tab, 2071)
-  expect preview(tab).1
+  expect offered(tab).1
     == ["Sends no commands this year, as the probe is already in the planned mode."]
   tab.click("Remove the 2072 change")
   add_draft(tab, 2073)
   tab.click("Dust counter")
   add_draft(tab, 2071)
-  expect preview(tab).1 == ["Sends 1 command this year."]
+  expect offered(tab).1 == ["Sends 1 command this year."]
   tab.click("Next step")
-  expect preview(tab).1 == ["Flies to 2073 and sends 3 commands."]
+  expect offered(tab).1 == ["Flies to 2073 and sends 3 commands."]
 }
 
 const unentered = "The end year hasn't been entered. Press to enter it."
@@ -77,13 +78,13 @@ test "a click on Next step only enters a typed end year, even one that mends the
   tab.click("Dust counter")
   add_draft(tab, 2072)
   tab.type("End year", "2073")
-  before = preview(tab)
+  before = offered(tab)
   tab.hover("Next step")
   tab.pointer_down()
   tab.pointer_up()
   expect present_year(tab) == 2071 and tab.is_enabled("Discard")
   expect before == (true, [unentered]) and tab.value("End year") == "2073"
-  expect preview(tab) == (true, ["Flies to 2072 and sends 1 command."])
+  expect offered(tab) == (true, ["Flies to 2072 and sends 1 command."])
   tab.click("Next step")
   expect present_year(tab) == 2072 and spans(tab) == ["2072–2073"]
 }
@@ -94,14 +95,14 @@ test "Next step enters or refuses what's typed in End year, and flies at another
   enter(tab, "End year", "2072")
   tab.type("End year", "2073")
   tab.click("Next step")
-  expect present_year(tab) == 2071 and preview(tab).1 == to_2073
+  expect present_year(tab) == 2071 and offered(tab).1 == to_2073
 
   tab.type("End year", "abc")
-  expect preview(tab).1 == [unentered]
+  expect offered(tab).1 == [unentered]
   tab.click("Next step")
   expect notices(tab) == ["End year must be a whole number from 2071 to 2092."]
   expect tab.value("End year") == "2073"
-  expect present_year(tab) == 2071 and preview(tab).1 == to_2073
+  expect present_year(tab) == 2071 and offered(tab).1 == to_2073
   tab.click("Next step")
   expect present_year(tab) == 2073
 }
@@ -110,7 +111,7 @@ test "typing the end year that's already entered doesn't hold up Next step" {
   tab = open_plan()
   enter(tab, "End year", "2073")
   tab.type("End year", "2073")
-  expect preview(tab) == (true, ["Flies to 2073, the end year, and sends no commands."])
+  expect offered(tab) == (true, ["Flies to 2073, the end year, and sends no commands."])
   tab.click("Next step")
   expect present_year(tab) == 2073
 }
@@ -122,11 +123,11 @@ type Press = click | tap | enter_key | space_key
 fn press_next_step(tab: BrowserTab, press: Press, meanwhile: fn()) -> Text {
   if press is :enter_key | :space_key {
     tab.focus("Plan sheet")
-    if tab.is_disabled("Next step") { return preview(tab).1[0] }
+    if tab.is_disabled("Next step") { return offered(tab).1[0] }
     tab.press("shift+tab")
   }
 
-  said = preview(tab).1[0]
+  said = offered(tab).1[0]
   match press {
     :click => {
       tab.hover("Next step")
@@ -195,7 +196,7 @@ test "a tap on Next step does just what it said, too" {
   said = press_next_step(tab, :tap, () => {})
   expect outcome(tab) == promise(said)
   tab.click("Plan")
-  expect preview(tab).1 != [unentered]
+  expect offered(tab).1 != [unentered]
 }
 
 test "Next step does what it said or nothing, if the plan changes while it's held down" {

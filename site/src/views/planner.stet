@@ -5,7 +5,7 @@ import ../rules/plan { last_end_year }
 import ../rules/terms { Terms, max_power_reserve, max_warmth_reserve }
 import ../wording { describe_faults, describe_finding }
 import ./device_icons { HeaterKey }
-import ./next_step { NextStep }
+import ./next_step { NextStepButton }
 import ./number_field { NumberField }
 import ./planned_leg { PlannedLeg }
 import ./suggester { Suggester }
@@ -55,7 +55,7 @@ pub view Planner(on.show_sheet) {
       </p>
     </div>
     <div class="following">
-      <NextStep unentered_end={@unentered_end}/>
+      <NextStepButton unentered_end={@unentered_end}/>
       <button on.click={on.show_sheet()}><Icon name={icons.file_text}/>"Plan sheet"</button>
     </div>
     <div class="upshot" class.broken={@found.finding is :broken(_)} role="status">
