@@ -130,7 +130,7 @@ These are proved, for every mode and year:
 - The probe is never left in, or flown into, a year in which its mode isn't viable. It refuses a
   viable mode only if no order reaches it.
 - Flying keeps the present mode and the years already flown. It stops at the year asked for or at
-  the mode's last good year, whichever is first, and never goes back. The log's legs cover each
+  the mode's last good year, whichever is first, and never goes back. The log's stints cover each
   year once, in the mode that was flown.
 - **Sending a mode never changes "Sent so far", and flying never lowers it.** It's the data of
   all the finished years, each in the mode that was flown.
@@ -167,7 +167,7 @@ These are only tested:
 - That the sheets and their files list each order's own back-out, in the right words. A test
   carries out each written back-out of plans that have a change in every year.
 - The trade-offs and the best heaters, which are compared with every mode.
-- The data rates, and that the log's legs add up to the total.
+- The data rates, and that the log's stints add up to the total.
 - **That flying a mode to its last good year adds just the data that its sheet promised.** The sheet
   of every offer is tried in every year.
 - The score. From 2072 on, the best flight among all the modes has to score 100%.

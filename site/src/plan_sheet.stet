@@ -1,13 +1,13 @@
 // The plan sheet, which says in words all that the Plan tab shows, and gives each change a
 // back-out.
 import ./rules/craft { Device }
-import ./rules/mission { Leg, Mission }
-import ./rules/plan { Plan }
+import ./rules/mission { Mission }
+import ./rules/plan { Leg, Plan }
 import ./rules/review { LegFigures, review }
 import ./sheet { Line, Row, Section, Sheet, back_out_sections, step_headings, step_rows }
 import ./wording {
   describe_commands, describe_faults, describe_figures, describe_finding, gigabits, milliwatts,
-  reserve_marks, years_in_use,
+  reserve_marks, year_span,
 }
 
 pub fn plan_sheet(mission: Mission, plan: Plan) -> Sheet {
@@ -41,7 +41,7 @@ fn terms_section(mission: Mission, plan: Plan) -> Section {
 
 fn leg_section(leg: Leg, figures: read LegFigures?, plan: Plan) -> Section {
   var section = Section {
-    title: years_in_use(leg),
+    title: year_span(leg.start, leg.stop),
     lines: [:plain("Running: {names(leg.mode.running())}.")],
     headings: step_headings,
     rows: [],
@@ -53,10 +53,10 @@ fn leg_section(leg: Leg, figures: read LegFigures?, plan: Plan) -> Section {
   section.lines.push(:plain(describe_figures(found)))
   section.lines += reserve_marks(found, plan.terms).map(mark => Line.warning("{mark}."))
   section.rows = step_rows(found.order)
-  section.note = describe_commands(found.order, leg.first)
+  section.note = describe_commands(found.order, leg.start)
   if not section.rows.is_empty() { section.lines.push(:plain(section.note)) }
-  title = "Back-out of the {leg.first} change"
-  section.subsections = back_out_sections(found.order, title, "the previous mode", leg.first)
+  title = "Back-out of the {leg.start} change"
+  section.subsections = back_out_sections(found.order, title, "the previous mode", leg.start)
   section
 }
 

@@ -3,7 +3,6 @@ import ./rules/craft { cold_limit, fuel_limit }
 import ./rules/following { NextStep }
 import ./rules/forecast { Fault, faults }
 import ./rules/generator { Year, available_power }
-import ./rules/mission { Leg }
 import ./rules/mode { Mode }
 import ./rules/plan { Change }
 import ./rules/review { LegFigures, Review }
@@ -78,7 +77,7 @@ pub fn describe_faults(review: Review) -> List<Text> {
   :broken(year) = review.finding else return []
   var lines = List<Text>()
   for i, leg in review.legs[review.figures.size..] {
-    if leg.first > year { break }
+    if leg.start > year { break }
     when = if i == 0 { "" } else { "After the change in {year}: " }
     lines += faults(leg.mode, year).map(fault => "{when}{describe_fault(fault, leg.mode, year)}")
   }
@@ -86,8 +85,8 @@ pub fn describe_faults(review: Review) -> List<Text> {
   lines
 }
 
-pub fn years_in_use(leg: Leg) -> Text {
-  if leg.first == leg.last { "{leg.first}" } else { "{leg.first}–{leg.last}" }
+pub fn year_span(first: Year, last: Year) -> Text {
+  if first == last { "{first}" } else { "{first}–{last}" }
 }
 
 pub fn describe_figures(figures: LegFigures) -> Text {

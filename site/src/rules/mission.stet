@@ -135,18 +135,19 @@ pub fn Mission.fly_to(edit self, year: Year) {
   }
 }
 
-// A run of years in one mode. Both its first year and its last are in it.
-pub data Leg { key first: Year, last: Year, mode: Mode }
+// A run of years that's been flown in one mode. Both its first year and its last are in it, and no
+// two stints share a year.
+pub data Stint { key first: Year, last: Year, mode: Mode }
 
-spec fn Mission.has_flown(self, leg: Leg) -> Bool {
-  leg.first <= leg.last and every year in leg.first..=leg.last {
-    leg.mode == (@past.get(year - first_year) else @present)
+spec fn Mission.has_flown(self, stint: Stint) -> Bool {
+  stint.first <= stint.last and every year in stint.first..=stint.last {
+    stint.mode == (@past.get(year - first_year) else @present)
   }
 }
 
-// The last leg reaches the present year, in the mode that the probe is in now.
-pub fn Mission.legs(self) -> List<Leg> {
-  // The legs run from the first year to the present with no gap, each in the mode that was flown.
+// The last stint reaches the present year, in the mode that the probe is in now.
+pub fn Mission.stints(self) -> List<Stint> {
+  // The stints run from the first year to the present with no gap, each in the mode that was flown.
   claim result.size > 0
     and result[0].first == first_year
     and result[result.size - 1].last == @year()
@@ -154,21 +155,21 @@ pub fn Mission.legs(self) -> List<Leg> {
     result[i].first == result[i - 1].last + 1 and result[i].mode != result[i - 1].mode
   }
 
-  claim every leg in result { @has_flown(leg) }
+  claim every stint in result { @has_flown(stint) }
 
-  var legs = List<Leg>()
+  var stints = List<Stint>()
   for age, mode in @past + [@present] {
-    invariant legs.is_empty() or legs[legs.size - 1].last == first_year + age - 1
+    invariant stints.is_empty() or stints[stints.size - 1].last == first_year + age - 1
 
     year = first_year + age
-    if legs.last()?.mode == mode {
-      legs[legs.size - 1].last = year
+    if stints.last()?.mode == mode {
+      stints[stints.size - 1].last = year
     } else {
-      legs.push(Leg { first: year, last: year, mode })
+      stints.push(Stint { first: year, last: year, mode })
     }
   }
 
-  legs
+  stints
 }
 
 spec fn bits_flown(past: [Mode]) -> Int {
@@ -192,6 +193,6 @@ pub fn Mission.bits_sent(self) -> Int {
   bits
 }
 
-pub fn Mission.bits_sent_in(self, leg: Leg) -> Int {
-  bits_between(leg.mode, leg.first, min(leg.last + 1, @year()))
+pub fn Mission.bits_sent_in(self, stint: Stint) -> Int {
+  bits_between(stint.mode, stint.first, min(stint.last + 1, @year()))
 }

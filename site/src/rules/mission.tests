@@ -31,23 +31,23 @@ test "too little power is still the reason for a mode that's too cold as well" {
   expect mission.order_to(cold.with_on(:magnetometer)) fails Obstacle.overload
 }
 
-test "the log has a leg for each run of years, and counts only those that are finished" {
+test "the log has a stint for each run of years, and counts only those that are finished" {
   var mission = Mission()
   mission.fly_to(2073)
   _ = mission.switch_to(lean)
   mission.fly_to(2074)
-  expect mission.legs() == [
-    Leg { first: 2071, last: 2072, mode: inherited },
-    Leg { first: 2073, last: 2074, mode: lean },
+  expect mission.stints() == [
+    Stint { first: 2071, last: 2072, mode: inherited },
+    Stint { first: 2073, last: 2074, mode: lean },
   ]
-  expect mission.legs().map(leg => mission.bits_sent_in(leg))
+  expect mission.stints().map(stint => mission.bits_sent_in(stint))
     == [(1_320 + 1_320) * 31_557_600, 850 * 31_557_600]
   expect mission.bits_sent() == (1_320 + 1_320 + 850) * 31_557_600
 }
 
 type Move = send(offer: u8) | fly(years: u8)
 
-test "the total and the legs agree with a tally that's kept year by year" (moves: List<Move>) {
+test "the total and the stints agree with a tally that's kept year by year" (moves: List<Move>) {
   var mission = Mission(), tally = 0
   for move in moves {
     year = mission.year()
@@ -61,6 +61,6 @@ test "the total and the legs agree with a tally that's kept year by year" (moves
 
     for finished in year..mission.year() { tally += bits_in_year(mission.present, finished) }
     expect mission.bits_sent() == tally
-    expect mission.legs().sum(leg => mission.bits_sent_in(leg)) == tally
+    expect mission.stints().sum(stint => mission.bits_sent_in(stint)) == tally
   }
 }

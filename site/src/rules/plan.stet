@@ -1,7 +1,7 @@
 // A plan for the rest of the mission: when it ends, and the changes of mode on the way.
 import json { Json }
 import ./generator { Year, first_year }
-import ./mission { Leg, Mission }
+import ./mission { Mission }
 import ./mode { Mode }
 import ./terms { Terms }
 
@@ -92,8 +92,10 @@ pub fn stop_year(changes: [Change], index: Size, end: Year) -> Year {
 
 pub fn is_changed_in(changes: [Change], year: Year) -> Bool { changes.first()?.year == year }
 
-// A mode is still in use in the year that it's left, so each leg begins in the year that the one
-// before it ends.
+// A mode's part in a plan. It stops in the year of the next leg's start, or in the end year. The
+// mode has to be viable in that year too, but the year's data isn't this leg's.
+pub data Leg { key start: Year, stop: Year, mode: Mode }
+
 pub fn Plan.legs(self, mission: Mission) -> List<Leg> {
   require @is_from(mission.year())
 
@@ -102,19 +104,19 @@ pub fn Plan.legs(self, mission: Mission) -> List<Leg> {
   claim result.size == @changes.size + extra
   claim if extra == 1 { result[0].mode == mission.present }
   claim every i, change in @changes {
-    result[i + extra].first == change.year and result[i + extra].mode == change.mode
+    result[i + extra].start == change.year and result[i + extra].mode == change.mode
   }
 
   // They run from the present to the end year, with no gap.
-  claim result[0].first == mission.year() and result[result.size - 1].last == @end
-  claim every i in 1..result.size { result[i].first == result[i - 1].last }
-  claim every leg in result { leg.first <= leg.last }
+  claim result[0].start == mission.year() and result[result.size - 1].stop == @end
+  claim every i in 1..result.size { result[i].start == result[i - 1].stop }
+  claim every leg in result { leg.start <= leg.stop }
 
   planned = List.filled_by(@changes.size, i => {
-    Leg { first: @changes[i].year, last: stop_year(@changes, i + 1, @end), mode: @changes[i].mode }
+    Leg { start: @changes[i].year, stop: stop_year(@changes, i + 1, @end), mode: @changes[i].mode }
   })
 
   if is_changed_in(@changes, mission.year()) { return planned }
-  [Leg { first: mission.year(), last: stop_year(@changes, 0, @end), mode: mission.present }]
+  [Leg { start: mission.year(), stop: stop_year(@changes, 0, @end), mode: mission.present }]
     + planned
 }

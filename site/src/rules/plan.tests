@@ -32,11 +32,11 @@ test "the end year never falls behind the present" {
 }
 
 test "the legs start with the present mode, unless that's changed this year" {
-  expect Plan().legs(Mission()) == [Leg { first: 2071, last: 2092, mode: inherited }]
+  expect Plan().legs(Mission()) == [Leg { start: 2071, stop: 2092, mode: inherited }]
   expect plan_of([(2073, quiet), (2092, blind)]).legs(Mission()) == [
-    Leg { first: 2071, last: 2073, mode: inherited },
-    Leg { first: 2073, last: 2092, mode: quiet },
-    Leg { first: 2092, last: 2092, mode: blind },
+    Leg { start: 2071, stop: 2073, mode: inherited },
+    Leg { start: 2073, stop: 2092, mode: quiet },
+    Leg { start: 2092, stop: 2092, mode: blind },
   ]
-  expect plan_of([(2071, quiet)]).legs(Mission()) == [Leg { first: 2071, last: 2092, mode: quiet }]
+  expect plan_of([(2071, quiet)]).legs(Mission()) == [Leg { start: 2071, stop: 2092, mode: quiet }]
 }

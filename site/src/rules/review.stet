@@ -3,9 +3,9 @@ import ./craft { Bay }
 import ./downlink { bits_between }
 import ./forecast { first_failure, is_viable, less_to_spare_with_age, spare_power, spare_warmth }
 import ./generator { Year, available_power }
-import ./mission { Leg, Mission }
+import ./mission { Mission }
 import ./mode { Mode }
-import ./plan { Change, Plan, stop_year }
+import ./plan { Change, Leg, Plan, stop_year }
 import ./switching { Order, find_order }
 import ./thermal { temperature }
 
@@ -82,7 +82,7 @@ pub fn review(mission: Mission, plan: Plan) -> Review {
 
   claim if result.finding is :broken(failure) {
     result.figures.size < result.legs.size
-      and result.legs[result.figures.size].first <= failure <= result.legs[result.figures.size].last
+      and result.legs[result.figures.size].start <= failure <= result.legs[result.figures.size].stop
       and not is_viable(result.legs[result.figures.size].mode, failure)
   }
 
@@ -95,13 +95,13 @@ pub fn review(mission: Mission, plan: Plan) -> Review {
 
   // No leg with figures, and so none of a plan that holds, ever leaves a fuel line too cold.
   claim every leg in result.legs[..result.figures.size] {
-    every year in leg.first..=leg.last { is_fuel_warm(leg.mode, year) }
+    every year in leg.start..=leg.stop { is_fuel_warm(leg.mode, year) }
   }
 
   // No command takes more than its own year's power, or switches off the receiver.
   claim every i, figures in result.figures {
     every step in figures.order.steps {
-      step.demand() <= available_power(result.legs[i].first) and step.after.is_on(:receiver)
+      step.demand() <= available_power(result.legs[i].start) and step.after.is_on(:receiver)
     }
   }
 
@@ -115,8 +115,8 @@ pub fn review(mission: Mission, plan: Plan) -> Review {
       total + bits_planned(plan.changes[i - extra..], plan.end) == total_of(mission, plan)
     }
 
-    failure = first_failure(leg.mode, leg.first)
-    if failure <= leg.last { return Review { legs, figures, finding: :broken(failure) } }
+    failure = first_failure(leg.mode, leg.start)
+    if failure <= leg.stop { return Review { legs, figures, finding: :broken(failure) } }
 
     figures.push(figures_of(leg, if i == 0 { mission.present } else { legs[i - 1].mode }))
     total += figures[i].bits
@@ -125,30 +125,30 @@ pub fn review(mission: Mission, plan: Plan) -> Review {
   Review { legs, figures, finding: :holds(total) }
 }
 
-// The power and the warmth only fall, so a leg has least to spare in its last year.
+// The power and the warmth only fall, so a leg has least to spare in the year that it stops.
 fn figures_of(leg: Leg, before: Mode) -> LegFigures {
-  claim find_order(before, leg.mode, available_power(leg.first)) returns order
+  claim find_order(before, leg.mode, available_power(leg.start)) returns order
     and result.order == order
-  claim result.order.start == before and result.order.available == available_power(leg.first)
+  claim result.order.start == before and result.order.available == available_power(leg.start)
   claim result.order.end().is_within(leg.mode) and leg.mode.is_within(result.order.end())
-  claim result.bits == bits_between(leg.mode, leg.first, leg.last)
-  claim result.spare_power == spare_power(leg.mode, leg.last)
-    and result.spare_warmth == spare_warmth(leg.mode, leg.last)
-  claim every year in leg.first..=leg.last {
+  claim result.bits == bits_between(leg.mode, leg.start, leg.stop)
+  claim result.spare_power == spare_power(leg.mode, leg.stop)
+    and result.spare_warmth == spare_warmth(leg.mode, leg.stop)
+  claim every year in leg.start..=leg.stop {
     result.spare_power <= spare_power(leg.mode, year)
       and result.spare_warmth <= spare_warmth(leg.mode, year)
   } by {
-    less_to_spare_with_age(leg.mode, year, leg.last)
+    less_to_spare_with_age(leg.mode, year, leg.stop)
   }
 
-  order = find_order(before, leg.mode, available_power(leg.first)) catch _ {
+  order = find_order(before, leg.mode, available_power(leg.start)) catch _ {
     panic("every viable mode can be started, even from nothing")
   }
 
   LegFigures {
-    bits: bits_between(leg.mode, leg.first, leg.last),
-    spare_power: spare_power(leg.mode, leg.last),
-    spare_warmth: spare_warmth(leg.mode, leg.last),
+    bits: bits_between(leg.mode, leg.start, leg.stop),
+    spare_power: spare_power(leg.mode, leg.stop),
+    spare_warmth: spare_warmth(leg.mode, leg.stop),
     order,
   }
 }

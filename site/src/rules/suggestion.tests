@@ -108,7 +108,7 @@ test "a suggestion keeps its terms, and matches a model that flies every mode" {
         expect (total, -plan.changes.size) == merits.get(end - mission.year())
         expect plan.end == end and plan.terms == terms
         for leg in plan.legs(mission) {
-          for year in leg.first..=leg.last { expect is_fit(leg.mode, year, terms) }
+          for year in leg.start..=leg.stop { expect is_fit(leg.mode, year, terms) }
         }
       }
     }

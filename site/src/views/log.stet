@@ -3,23 +3,26 @@ import fields
 import extra/data_table
 import ../desk
 import ../rules/generator { first_year }
-import ../rules/mission { Leg, Mission }
+import ../rules/mission { Mission, Stint }
 import ../rules/score { Score }
-import ../wording { gigabits, years }
+import ../wording { gigabits, year_span, years }
 import ./device_icons { DeviceIcons, HeaterKey }
 
 data Entry { first: Int, span: Text, bits: Int }
 Entry is fields.Fields
 
 pub view FlightLog() {
-  live legs = desk.mission.legs()
+  live stints = desk.mission.stints()
   live columns = [
     data_table.column("span", "Years"),
     data_table.column("mode", "Running", has_data: false),
     data_table.column("bits", "Sent home"),
   ]
-  live entries =
-    data_table.table(@legs.map(leg => entry_for(desk.mission, leg)), entry => entry.span, @columns)
+  live entries = data_table.table(
+    @stints.map(stint => entry_for(desk.mission, stint)),
+    entry => entry.span,
+    @columns,
+  )
 
   <Scorecard/>
   <data_table.Table table={@entries} label="Flight log" cards={false} class="log">
@@ -27,8 +30,8 @@ pub view FlightLog() {
       match field {
         "span" => "{entry.span}"
         "bits" => "{gigabits(entry.bits)}"
-        else => if @legs.first_where(leg => leg.first == entry.first) is some(leg) {
-          <DeviceIcons mode={leg.mode} is_tab_stop={true}/>
+        else => if @stints.first_where(stint => stint.first == entry.first) is some(stint) {
+          <DeviceIcons mode={stint.mode} is_tab_stop={true}/>
         }
       }
     }
@@ -36,16 +39,14 @@ pub view FlightLog() {
   <HeaterKey/>
 }
 
-fn entry_for(mission: Mission, leg: Leg) -> Entry {
-  span = if leg.last == mission.year() {
-    "Since {leg.first}"
-  } else if leg.first == leg.last {
-    "{leg.first}"
+fn entry_for(mission: Mission, stint: Stint) -> Entry {
+  span = if stint.last == mission.year() {
+    "Since {stint.first}"
   } else {
-    "{leg.first}–{leg.last}"
+    year_span(stint.first, stint.last)
   }
 
-  Entry { first: leg.first, span, bits: mission.bits_sent_in(leg) }
+  Entry { first: stint.first, span, bits: mission.bits_sent_in(stint) }
 }
 
 view Scorecard() {

@@ -9,7 +9,7 @@ fn switch_to(tab: BrowserTab, offer: Str) {
   wait(30s)
 }
 
-fn legs(tab: BrowserTab) -> List<Text> { tab.texts(css(".log tbody td:not(:nth-child(2))")) }
+fn stints(tab: BrowserTab) -> List<Text> { tab.texts(css(".log tbody td:not(:nth-child(2))")) }
 
 // Returns "Sent so far", and what the log says of it.
 fn totals(tab: BrowserTab) -> List<Text> { tab.texts(css(".total, .score p")) }
@@ -23,7 +23,7 @@ test "a whole flight is logged, and ends when no mode can go on" {
   switch_to(tab, "7 years at 0 bit/s")
   tab.click("Fly to 2092")
   expect tab.texts(css(".score h3")) == ["You kept the Petrel going for 22 years."]
-  expect legs(tab)
+  expect stints(tab)
     == ["2071–2072", "83.3 Gbit", "2073–2085", "299.3 Gbit", "Since 2086", "0.0 Gbit"]
   expect tab.texts(css(".score b")) == ["382.6 Gbit", "71%"]
   expect tab.has_text(css(".score"), "of the 533.8 Gbit")
@@ -36,7 +36,7 @@ test "a whole flight is logged, and ends when no mode can go on" {
 test "a new flight has sent nothing, and has no score" {
   tab = open_tab("/")
   tab.click("Log")
-  expect legs(tab) == ["Since 2071", "0.0 Gbit"]
+  expect stints(tab) == ["Since 2071", "0.0 Gbit"]
   expect totals(tab) == ["0.0 Gbit", "Nothing has been flown yet."]
   expect tab.count(css(".score :is(h3, progress)")) == 0
 }
@@ -49,12 +49,12 @@ test "a year counts once it's finished, in the mode that flew it" {
     "83.3 Gbit",
     "83.3 Gbit sent through 2072. That's 100% of the 83.3 Gbit that a perfect flight to 2073 would send.",
   ]
-  expect totals(tab) == two_years and legs(tab) == ["Since 2071", "83.3 Gbit"]
+  expect totals(tab) == two_years and stints(tab) == ["Since 2071", "83.3 Gbit"]
 
   switch_to(tab, "14 years at 850 bit/s")
   tab.click("Log")
   expect totals(tab) == two_years
-  expect legs(tab) == ["2071–2072", "83.3 Gbit", "Since 2073", "0.0 Gbit"]
+  expect stints(tab) == ["2071–2072", "83.3 Gbit", "Since 2073", "0.0 Gbit"]
 
   tab.click("Fly a year")
   expect totals(tab) == [
@@ -68,7 +68,7 @@ test "a year counts once it's finished, in the mode that flew it" {
     "382.6 Gbit",
     "382.6 Gbit sent through 2085. That's 79% of the 482.2 Gbit that a perfect flight to 2086 would send.",
   ]
-  expect legs(tab) == ["2071–2072", "83.3 Gbit", "Since 2073", "299.3 Gbit"]
+  expect stints(tab) == ["2071–2072", "83.3 Gbit", "Since 2073", "299.3 Gbit"]
 }
 
 test "a flight that keeps changing its mode is logged in full" {
@@ -117,7 +117,7 @@ test "the best offer that lasts into the next year always scores 100%" {
   }
 }
 
-test "the keyboard can find out which heaters a leg ran" {
+test "the keyboard can find out which heaters a stint ran" {
   tab = open_tab("/")
   tab.click("Log")
   tab.focus("Sent home")

@@ -1,18 +1,18 @@
 // One leg of the plan. It has no figures if it fails, or comes after one that does.
 import ../desk
-import ../rules/mission { Leg }
+import ../rules/plan { Leg }
 import ../rules/review { LegFigures }
 import ../wording {
-  describe_commands, describe_figures, describe_step, milliwatts, reserve_marks, years_in_use,
+  describe_commands, describe_figures, describe_step, milliwatts, reserve_marks, year_span,
 }
 import ./device_icons { DeviceIcons }
 
 pub view PlannedLeg(leg: Leg, figures: LegFigures?) {
-  live change = desk.plan.changes.first_where(it => it.year == leg.first)
+  live change = desk.plan.changes.first_where(it => it.year == leg.start)
 
   <li class="leg">
     <header>
-      <h4>{years_in_use(leg)}</h4>
+      <h4>{year_span(leg.start, leg.stop)}</h4>
       if @change is some(change) {
         <button
           class="ghost small"
@@ -37,7 +37,7 @@ pub view PlannedLeg(leg: Leg, figures: LegFigures?) {
       <p class="spare">{describe_figures(found)}</p>
       for mark in reserve_marks(found, desk.terms) { <p class="badge warning">{mark}</p> }
       if @change is not none {
-        <p class="note">{describe_commands(found.order, leg.first)}</p>
+        <p class="note">{describe_commands(found.order, leg.start)}</p>
         <ol>
           for i, step in found.order.steps key i {
             <li class="step">
