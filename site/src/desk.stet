@@ -52,7 +52,8 @@ pub live year = @mission.year()
 pub live shown_year: Year = max(@year, @future_year else first_year)
 pub live is_changed = @draft != @mission.present
 pub live failure_year = first_failure(@draft, @year)
-pub live is_viable = @failure_year > @year
+pub live draft_lifetime = @failure_year - @year
+pub live is_viable = @draft_lifetime > 0
 pub live is_last_year = @year == last_possible_year
 pub live plan_review = review(@mission, @plan)
 pub live can_follow = has_next_step(@mission, @plan, @plan_review)

@@ -2,15 +2,15 @@
 import fields
 import ./rules/craft { Bay, Device, FuelLine, fuel_limit }
 import ./rules/downlink { bits_between, capacity, gathered, lost, sent }
-import ./rules/forecast { faults, first_failure, is_viable }
+import ./rules/forecast { faults, first_failure, is_viable, spare_power }
 import ./rules/generator { Year, available_power }
 import ./rules/mission { Mission }
 import ./rules/mode { Mode }
 import ./rules/switching { Order }
 import ./rules/thermal { line_temperature, temperature }
 import ./wording {
-  bit_rate, degrees, describe_fault, describe_obstacle, describe_step, gigabits, lifetime,
-  milliwatts,
+  already_in_mode, bit_rate, degrees, describe_fault, describe_obstacle, gigabits, lifetime,
+  milliwatts, numbered_step,
 }
 
 // The first cell names the row, and is unique in its section.
@@ -107,7 +107,7 @@ fn budgets(mode: Mode, years: [Year]) -> Section {
     rows: [
       by_year("Generator", years, year => milliwatts(available_power(year))),
       by_year("Load", years, _ => milliwatts(mode.load())),
-      by_year("Spare", years, year => milliwatts(available_power(year) - mode.load())),
+      by_year("Spare", years, year => milliwatts(spare_power(mode, year))),
       by_year("Gathered", years, _ => bit_rate(gathered(mode))),
       by_year("Link", years, year => bit_rate(capacity(mode, year))),
       by_year("Sent home", years, year => bit_rate(sent(mode, year))),
@@ -125,7 +125,7 @@ fn commands(mission: Mission, mode: Mode) -> Section {
   Section {
     ..blank,
     rows: step_rows(order),
-    note: "The probe is already in this mode.",
+    note: already_in_mode,
     subsections: back_out_sections(order, "Back-out", "the present mode", mission.year()),
   }
 }
@@ -153,7 +153,7 @@ pub fn step_rows(order: Order) -> List<Row> {
     demand = order.steps[i].demand()
     Row {
       cells: [
-        "{i + 1}. {describe_step(order, i)}",
+        numbered_step(order, i),
         milliwatts(demand),
         milliwatts(order.available - demand),
       ],

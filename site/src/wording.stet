@@ -1,8 +1,8 @@
 // Puts the rules' figures into words.
 import ./rules/craft { cold_limit, fuel_limit }
 import ./rules/following { NextStep }
-import ./rules/forecast { Fault, faults }
-import ./rules/generator { Year, available_power }
+import ./rules/forecast { Fault, faults, spare_power }
+import ./rules/generator { Year }
 import ./rules/mode { Mode }
 import ./rules/plan { Change }
 import ./rules/review { LegFigures, Review }
@@ -28,13 +28,15 @@ pub fn gigabits(bits: Int) -> Text { "{tenths((bits + 50_000_000) / 100_000_000)
 
 pub fn years(count: Int) -> Text { count.with_noun("year", "years") }
 
+pub fn command_count(count: Int) -> Text { count.with_noun("command", "commands") }
+
 pub fn lifetime(count: Int) -> Text {
   if count == 0 { "Not viable" } else { "Lasts {years(count)}" }
 }
 
 pub fn describe_fault(fault: Fault, mode: Mode, year: Year) -> Text {
   match fault {
-    :power => "The generator is {milliwatts(mode.load() - available_power(year))} short."
+    :power => "The generator is {milliwatts(-spare_power(mode, year))} short."
     :cold_line(line) => too_cold(line.label, line_temperature(mode, year, line), fuel_limit)
     :cold_device(device) => {
       limit = cold_limit(device) else panic("only a device with a limit can be too cold")
@@ -56,6 +58,10 @@ pub fn describe_step(order: Order, index: Size) -> Text {
   step = order.steps[index]
   is_kept = order.start.is_on(step.device) and order.end().is_on(step.device)
   "{verb(is_kept, step.is_start())} the {step.device.label.lower_ascii()}"
+}
+
+pub fn numbered_step(order: Order, index: Size) -> Text {
+  "{index + 1}. {describe_step(order, index)}"
 }
 
 table verb(is_kept: Bool, is_start: Bool) -> Str {
@@ -102,9 +108,12 @@ pub fn reserve_marks(figures: LegFigures, terms: Terms) -> List<Text> {
   marks
 }
 
+// This stands in for an order that has no commands.
+pub const already_in_mode = "The probe is already in this mode."
+
 pub fn describe_commands(order: Order, year: Year) -> Text {
-  if order.steps.is_empty() { return "The probe is already in this mode." }
-  count = order.steps.size.with_noun("command", "commands")
+  if order.steps.is_empty() { return already_in_mode }
+  count = command_count(order.steps.size)
   "{count} in {year}, when the generator gives {milliwatts(order.available)}:"
 }
 
@@ -114,9 +123,8 @@ pub fn describe_next_step(step: NextStep, present: Year) -> Text {
       "Sends no commands this year, as the probe is already in the planned mode."
     :send(year, 0) =>
       "Flies to {year} and sends no commands, as the probe is already in the planned mode."
-    :send(year, count) if year == present =>
-      "Sends {count.with_noun("command", "commands")} this year."
-    :send(year, count) => "Flies to {year} and sends {count.with_noun("command", "commands")}."
+    :send(year, count) if year == present => "Sends {command_count(count)} this year."
+    :send(year, count) => "Flies to {year} and sends {command_count(count)}."
     :fly(year) => "Flies to {year}, the end year, and sends no commands."
     :broken => "The plan is broken, so it can't be followed."
     :finished => "The plan is finished."

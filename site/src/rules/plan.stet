@@ -5,7 +5,8 @@ import ./mission { Mission }
 import ./mode { Mode }
 import ./terms { Terms }
 
-// No mode is viable after this year.
+// The latest that a plan may end. It's part of the saved format, so it's written out, where
+// `last_possible_year` would move with the probe's figures. plan.tests sees that the two agree.
 pub const last_end_year = 2092
 
 pub type EndYear = Int where first_year <= it <= last_end_year

@@ -39,7 +39,8 @@ pub fn with_best_heaters(mode: Mode) -> Candidate {
 // build tries all 8,192 modes to find these.
 const catalog = payloads().map(with_best_heaters)
 
-// No mode at all is viable after this year.
+// The last year in which any mode is viable, as the probe's figures work out. A plan has a fixed
+// limit of its own, `last_end_year`.
 pub const last_possible_year: Year = (catalog.map(it => it.fails_in).max() else first_year) - 1
 
 // A candidate as it stands in some year. The rate is the bits a second that it sends home.

@@ -2,7 +2,7 @@
 import icons { Icon }
 import ../desk
 import ../rules/generator { Year }
-import ../wording { describe_obstacle }
+import ../wording { command_count, describe_obstacle }
 
 pub view Commands(on.send, on.fly: Year) {
   live last_good_year = desk.mission.last_good_year()
@@ -45,7 +45,8 @@ fn advice(last_good_year: Int) -> Text {
 
   if not desk.is_viable { return "A mode that isn't viable can't be sent." }
   match desk.route {
-    :open(order) => "It takes {order.steps.size.with_noun("command", "commands")}. Send or discard the draft to fly on."
+    :open(order) =>
+      "It takes {command_count(order.steps.size)}. Send or discard the draft to fly on."
     :blocked(obstacle) => describe_obstacle(obstacle)
   }
 }

@@ -6,7 +6,7 @@ import ../wording { bit_rate, lifetime, watts }
 
 pub view Glance() {
   <p class="glance" aria-hidden="true">
-    <b class.failing={not desk.is_viable}>{lifetime(desk.failure_year - desk.year)}</b>
+    <b class.failing={not desk.is_viable}>{lifetime(desk.draft_lifetime)}</b>
     <span class="power">"{watts(desk.draft.load())} of {watts(available_power(desk.year))}"</span>
     <span class="data">{bit_rate(sent(desk.draft, desk.year))}</span>
   </p>

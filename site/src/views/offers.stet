@@ -52,7 +52,7 @@ view Scatter(best: List<Offer>) {
       />
     }
     if desk.is_viable {
-      (x, y) = (x_of(desk.failure_year - desk.year), y_of(sent(desk.draft, desk.year)))
+      (x, y) = (x_of(desk.draft_lifetime), y_of(sent(desk.draft, desk.year)))
       <circle class="draft" cx={x} cy={y} r="9"/>
     }
   </svg>

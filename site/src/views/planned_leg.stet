@@ -3,7 +3,7 @@ import ../desk
 import ../rules/plan { Leg }
 import ../rules/review { LegFigures }
 import ../wording {
-  describe_commands, describe_figures, describe_step, milliwatts, reserve_marks, year_span,
+  describe_commands, describe_figures, milliwatts, numbered_step, reserve_marks, year_span,
 }
 import ./device_icons { DeviceIcons }
 
@@ -41,7 +41,7 @@ pub view PlannedLeg(leg: Leg, figures: LegFigures?) {
         <ol>
           for i, step in found.order.steps key i {
             <li class="step">
-              <span>"{i + 1}. {describe_step(found.order, i)}"</span>
+              <span>{numbered_step(found.order, i)}</span>
               " "
               <span class="demand">{milliwatts(step.demand())}</span>
             </li>

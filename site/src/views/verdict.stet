@@ -5,8 +5,7 @@ import ../rules/forecast { faults, years_it_lasts }
 import ../wording { describe_fault, lifetime, years }
 
 pub view Verdict() {
-  live lasts = desk.failure_year - desk.year
-  live gain = @lasts - years_it_lasts(desk.mission.present, desk.year)
+  live gain = desk.draft_lifetime - years_it_lasts(desk.mission.present, desk.year)
 
   <div class="verdict" class.failing={not desk.is_viable} role="status">
     <p class="eyebrow">
@@ -14,7 +13,7 @@ pub view Verdict() {
       if desk.is_viable { " · viable through {desk.failure_year - 1}" }
     </p>
     <div class="headline">
-      <h2>{lifetime(@lasts)}</h2>
+      <h2>{lifetime(desk.draft_lifetime)}</h2>
       if desk.is_viable and @gain != 0 {
         <span class="gain" class.loss={@gain < 0}>
           "{years(@gain.abs())} {if @gain > 0 { "more" } else { "less" }} than the present mode"
