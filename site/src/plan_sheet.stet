@@ -4,7 +4,7 @@ import ./rules/craft { Device }
 import ./rules/mission { Mission }
 import ./rules/plan { Leg, Plan }
 import ./rules/review { LegFigures, review }
-import ./sheet { Line, Row, Section, Sheet, back_out_sections, step_headings, step_rows }
+import ./sheet { Line, Row, Section, Sheet }
 import ./wording {
   describe_commands, describe_faults, describe_figures, describe_finding, gigabits, milliwatts,
   reserve_marks, year_span,
@@ -40,24 +40,21 @@ fn terms_section(mission: Mission, plan: Plan) -> Section {
 }
 
 fn leg_section(leg: Leg, figures: read LegFigures?, plan: Plan) -> Section {
-  var section = Section {
-    title: year_span(leg.start, leg.stop),
-    lines: [:plain("Running: {names(leg.mode.running())}.")],
-    headings: step_headings,
-    rows: [],
-    note: "There are no figures or commands, because the plan is broken.",
+  title = year_span(leg.start, leg.stop)
+  var lines: List<Line> = [:plain("Running: {names(leg.mode.running())}.")]
+  found = figures else {
+    note = "There are no figures or commands, because the plan is broken."
+    return Section { title, lines, note }
   }
 
-  found = figures else return section
+  lines.push(:plain(describe_figures(found)))
+  lines += reserve_marks(found, plan.terms).map(mark => Line.warning("{mark}."))
+  if not found.order.steps.is_empty() {
+    lines.push(:plain(describe_commands(found.order, leg.start)))
+  }
 
-  section.lines.push(:plain(describe_figures(found)))
-  section.lines += reserve_marks(found, plan.terms).map(mark => Line.warning("{mark}."))
-  section.rows = step_rows(found.order)
-  section.note = describe_commands(found.order, leg.start)
-  if not section.rows.is_empty() { section.lines.push(:plain(section.note)) }
-  title = "Back-out of the {leg.start} change"
-  section.subsections = back_out_sections(found.order, title, "the previous mode", leg.start)
-  section
+  back_out_title = "Back-out of the {leg.start} change"
+  Section { title, lines }.with_order(found.order, leg.start, back_out_title, "the previous mode")
 }
 
 fn names(devices: [Device]) -> Text { devices.map(device => device.label).join(", ") }

@@ -3,8 +3,8 @@ import icons { Icon }
 import widgets/dialog
 import widgets/toasts
 import ../desk
+import ../mode_sheet { mode_sheet }
 import ../rules/downlink { distance }
-import ../sheet { Sheet }
 import ../wording { gigabits }
 import ./handbook { Handbook }
 import ./sheet_dialog { SheetDialog }
@@ -42,7 +42,7 @@ pub view Masthead() {
     if @shows_handbook { <Handbook on.close={@shows_handbook = false}/> }
     if @shows_sheet {
       <SheetDialog
-        sheet={Sheet(desk.mission, desk.draft)}
+        sheet={mode_sheet(desk.mission, desk.draft)}
         label="Mode sheet"
         file_name="petrel-mode-{desk.year}.txt"
         is_failing={not desk.is_viable}

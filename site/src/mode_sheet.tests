@@ -10,7 +10,7 @@ test "in every year, each offer adds just what its sheet promised by its last go
       _ = flown.switch_to(offer.mode)
       flown.fly_to(last_possible_year)
       added = gigabits(flown.bits_sent() - mission.bits_sent())
-      expect Sheet(mission, offer.mode).verdict.contains("sends home {added}")
+      expect mode_sheet(mission, offer.mode).verdict.contains("sends home {added}")
     }
 
     longest = offers(year).max_by(it => it.years) else panic("there's nothing to fly")
