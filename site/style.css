@@ -39,7 +39,7 @@ body {
 }
 
 /* The look only paints over the page behind a dialog, which would still be in the printout. */
-@media print { :is(.page, .masthead):has(dialog) > :not(dialog, :has(dialog)) { display: none } }
+@media print { .page:has(dialog) > :not(dialog) { display: none } }
 
 @media (prefers-reduced-motion: reduce) {
   *, *::before, *::after { animation: none !important; transition: none !important }

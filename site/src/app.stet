@@ -3,14 +3,13 @@ import widgets/shortcuts
 import widgets/toasts
 import widgets/tooltips
 import ./desk
-import ./plan_sheet { plan_sheet }
 import ./views/caption { Caption }
 import ./views/side_panel { SidePanel }
 import ./views/cutaway { Cutaway }
+import ./views/documents { OpenDocument }
 import ./views/glance { Glance }
 import ./views/look_ahead { LookAhead }
 import ./views/masthead { Masthead }
-import ./views/sheet_dialog { SheetDialog }
 
 // Undo doesn't outlast a reload, so a flight is only thrown away by someone who has said yes.
 claim before desk.start_over() { dialog.confirm returned true }
@@ -24,7 +23,6 @@ const commands: List<shortcuts.Command<Shortcut>> = [
 
 view Page() {
   var listener = shortcuts.Listener()
-  var shows_plan_sheet = false
 
   <div
     class="dark page"
@@ -51,18 +49,9 @@ view Page() {
         <Caption/>
         <LookAhead/>
       </div>
-      <SidePanel on.show_plan_sheet={@shows_plan_sheet = true}/>
+      <SidePanel/>
     </main>
-    // It's outside the panel, which is left out of a printout.
-    if @shows_plan_sheet {
-      <SheetDialog
-        sheet={plan_sheet(desk.mission, desk.plan)}
-        label="Plan sheet"
-        file_name="petrel-plan-{desk.year}.txt"
-        is_failing={desk.plan_review.finding is :broken(_)}
-        on.close={@shows_plan_sheet = false}
-      />
-    }
+    <OpenDocument/>
     <dialog.ConfirmDialog/>
     <toasts.ToastList/>
     <tooltips.Tooltips/>

@@ -13,6 +13,7 @@ import ./wording {
 
 pub fn mode_sheet(mission: Mission, mode: Mode) -> Sheet {
   // The sheet calls a mode viable just when it is.
+  claim result.is_failing == not is_viable(mode, mission.year())
   claim if is_viable(mode, mission.year()) {
     result.verdict.starts_with("Viable through ")
   } else {
@@ -26,12 +27,15 @@ pub fn mode_sheet(mission: Mission, mode: Mode) -> Sheet {
 
   year = mission.year()
   failure = first_failure(mode, year)
+  is_failing = failure == year
 
   // The figures are given for now, and for the year that the mode gives out if that's later.
-  years: List<Year> = if failure > year { [year, failure] } else { [year] }
+  years: List<Year> = if is_failing { [year] } else { [year, failure] }
   Sheet {
     title: "Petrel mode sheet, {year}",
-    verdict: if failure > year { promise(mode, year, failure - 1) } else { "Not viable." },
+    file_name: "petrel-mode-{year}.txt",
+    verdict: if is_failing { "Not viable." } else { promise(mode, year, failure - 1) },
+    is_failing,
     faults: faults(mode, failure).map(fault => "{failure}: {describe_fault(fault, mode, failure)}"),
     sections: [
       switches(mission.present, mode),

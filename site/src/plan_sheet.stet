@@ -16,7 +16,9 @@ pub fn plan_sheet(mission: Mission, plan: Plan) -> Sheet {
     List.filled_by(found.legs.size, i => leg_section(found.legs[i], found.figures.get(i), plan))
   Sheet {
     title: "Petrel plan sheet, {mission.year()}",
+    file_name: "petrel-plan-{mission.year()}.txt",
     verdict: describe_finding(found, plan.end),
+    is_failing: found.finding is :broken(_),
     faults: describe_faults(found),
     sections: [terms_section(mission, plan)] + legs,
   }

@@ -23,7 +23,14 @@ pub data Section {
   subsections: List<Section> = [],
 }
 
-pub data Sheet { title: Text, verdict: Text, faults: List<Text>, sections: List<Section> }
+pub data Sheet {
+  title: Text,
+  file_name: Text,
+  verdict: Text,
+  is_failing: Bool,
+  faults: List<Text>,
+  sections: List<Section>,
+}
 
 // Lists an order's commands in this section, and under them its back-out. `before` names the mode
 // that the order starts from.

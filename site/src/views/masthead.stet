@@ -3,16 +3,11 @@ import icons { Icon }
 import widgets/dialog
 import widgets/toasts
 import ../desk
-import ../mode_sheet { mode_sheet }
 import ../rules/downlink { distance }
 import ../wording { gigabits }
-import ./handbook { Handbook }
-import ./sheet_dialog { SheetDialog }
+import ./documents
 
 pub view Masthead() {
-  var shows_sheet = false
-  var shows_handbook = false
-
   <header class="masthead">
     <hgroup>
       <h1>"Petrel"</h1>
@@ -36,19 +31,9 @@ pub view Masthead() {
       <Tool label="Start over" disabled={desk.is_fresh} on.click={ask_to_start_over()}>
         <Icon name={icons.rotate_ccw}/>
       </Tool>
-      <Tool label="Handbook" on.click={@shows_handbook = true}><Icon name={icons.book_open}/></Tool>
-      <button on.click={@shows_sheet = true}><Icon name={icons.file_text}/>"Mode sheet"</button>
+      <Tool label="Handbook" on.click={documents.open(:handbook)}><Icon name={icons.book_open}/></Tool>
+      <button on.click={documents.open(:mode_sheet)}><Icon name={icons.file_text}/>"Mode sheet"</button>
     </div>
-    if @shows_handbook { <Handbook on.close={@shows_handbook = false}/> }
-    if @shows_sheet {
-      <SheetDialog
-        sheet={mode_sheet(desk.mission, desk.draft)}
-        label="Mode sheet"
-        file_name="petrel-mode-{desk.year}.txt"
-        is_failing={not desk.is_viable}
-        on.close={@shows_sheet = false}
-      />
-    }
   </header>
 }
 

@@ -5,12 +5,13 @@ import ../rules/plan { last_end_year }
 import ../rules/terms { Terms, max_power_reserve, max_warmth_reserve }
 import ../wording { describe_faults, describe_finding }
 import ./device_icons { HeaterKey }
+import ./documents
 import ./next_step { NextStepButton }
 import ./number_field { NumberField }
 import ./planned_leg { PlannedLeg }
 import ./suggester { Suggester }
 
-pub view Planner(on.show_sheet) {
+pub view Planner() {
   var unentered_end: Text? = none
   live found = desk.plan_review
   live can_add = desk.shown_year <= desk.plan.end
@@ -56,7 +57,7 @@ pub view Planner(on.show_sheet) {
     </div>
     <div class="following">
       <NextStepButton unentered_end={@unentered_end}/>
-      <button on.click={on.show_sheet()}><Icon name={icons.file_text}/>"Plan sheet"</button>
+      <button on.click={documents.open(:plan_sheet)}><Icon name={icons.file_text}/>"Plan sheet"</button>
     </div>
     <div class="upshot" class.broken={@found.finding is :broken(_)} role="status">
       <h3>{describe_finding(@found, desk.plan.end)}</h3>

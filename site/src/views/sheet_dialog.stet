@@ -5,8 +5,8 @@ import widgets/dialog
 import ../sheet { Section, Sheet }
 import ./figures { Figures }
 
-pub view SheetDialog(sheet: Sheet, label: Str, file_name: Str, is_failing: Bool, on.close) {
-  fn download() { Files.download(File([sheet.text()], file_name)) }
+pub view SheetDialog(sheet: Sheet, label: Str, on.close) {
+  fn download() { Files.download(File([sheet.text()], sheet.file_name)) }
 
   <dialog.Dialog class="light sheet" aria-label={label} on.close={on.close()}>
     <header>
@@ -17,7 +17,7 @@ pub view SheetDialog(sheet: Sheet, label: Str, file_name: Str, is_failing: Bool,
         <button class="ghost" on.click={on.close()}>"Close"</button>
       </div>
     </header>
-    <div class="finding" class.failing={is_failing}>
+    <div class="finding" class.failing={sheet.is_failing}>
       <p><b>{sheet.verdict}</b></p>
       for fault in sheet.faults { <p>{fault}</p> }
     </div>

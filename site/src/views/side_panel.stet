@@ -18,7 +18,7 @@ table Topic | label: Str {
   log       | "Log"
 }
 
-pub view SidePanel(on.show_plan_sheet) {
+pub view SidePanel() {
   var topic = Topic.outlook
 
   fn send() {
@@ -51,7 +51,7 @@ pub view SidePanel(on.show_plan_sheet) {
         :outlook => <Outlook/>
         :offers => <Offers/>
         :order => <SwitchingOrder/>
-        :plan => <Planner on.show_sheet={on.show_plan_sheet()}/>
+        :plan => <Planner/>
         :log => <FlightLog/>
       }
     </tabs.Panel>
