@@ -6,9 +6,9 @@ import ../wording { describe_next_step }
 
 // A press does what the words said as it began, or else nothing. They can change before it ends,
 // when another tab changes the plan or the press itself enters the end year.
-pub view NextStepButton(unentered_end: Text?) {
-  live is_end_unentered = unentered_end is some(typed) and typed != "{desk.plan.end}"
-  live words = if @is_end_unentered {
+// `is_end_unentered` is a parameter so that a press finds it as it was last drawn.
+pub view NextStepButton(is_end_unentered: Bool) {
+  live words = if is_end_unentered {
     "The end year hasn't been entered. Press to enter it."
   } else {
     describe_next_step(foresee_step(desk.mission, desk.plan, desk.plan_review), desk.year)
@@ -21,7 +21,7 @@ pub view NextStepButton(unentered_end: Text?) {
 
   fn finish_press() {
     is_as_promised = @promise.take() == @words
-    if @is_end_unentered { enter_end_year() } else if is_as_promised { desk.follow_plan() }
+    if is_end_unentered { enter_end_year() } else if is_as_promised { desk.follow_plan() }
   }
 
   // A field enters its text as the focus leaves it.
@@ -31,7 +31,7 @@ pub view NextStepButton(unentered_end: Text?) {
   // with no pointer or key, as by voice, begins and ends at once.
   <button
     id="next-step"
-    disabled={not desk.can_follow and not @is_end_unentered}
+    disabled={not desk.can_follow and not is_end_unentered}
     aria-describedby="next-step-words"
     on.mousedown={begin_press()}
     on.keydown={if not event.repeat { begin_press() }}

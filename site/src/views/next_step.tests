@@ -116,6 +116,16 @@ test "typing the end year that's already entered doesn't hold up Next step" {
   expect present_year(tab) == 2073
 }
 
+// The detail is the count of clicks. test/next_step.mjs tries a click that moves the focus too.
+test "a click with no pointer or key, as by voice, enters a typed end year and then flies" {
+  tab = open_plan()
+  tab.type("End year", "2073")
+  tab.fire_event("Next step", "click", detail: "0")
+  expect present_year(tab) == 2071 and spans(tab) == ["2071–2073"]
+  tab.fire_event("Next step", "click", detail: "0")
+  expect present_year(tab) == 2073
+}
+
 type Press = click | tap | enter_key | space_key
 
 // Presses Next step, even if it's disabled, and returns what its words said as the press began.

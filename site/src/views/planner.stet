@@ -13,6 +13,7 @@ import ./suggester { Suggester }
 
 pub view Planner() {
   var unentered_end: Text? = none
+  live is_end_unentered = @unentered_end is some(typed) and typed != "{desk.plan.end}"
   live found = desk.plan_review
   live can_add = desk.shown_year <= desk.plan.end
 
@@ -56,7 +57,7 @@ pub view Planner() {
       </p>
     </div>
     <div class="following">
-      <NextStepButton unentered_end={@unentered_end}/>
+      <NextStepButton is_end_unentered={@is_end_unentered}/>
       <button on.click={documents.open(:plan_sheet)}><Icon name={icons.file_text}/>"Plan sheet"</button>
     </div>
     <div class="upshot" class.broken={@found.finding is :broken(_)} role="status">
