@@ -67,7 +67,9 @@ test "starting over asks first, and can be undone" {
   tab.click("Fly to 2073")
   tab.click("Start over")
   expect tab.has_text(css("dialog"), "Your flight has reached 2073.")
-  tab.press("escape")
+
+  // A reload keeps the flight, whether the question was declined or is still being asked.
+  if each(true, false) { tab.press("escape") }
   tab.reload()
   expect present_year(tab) == 2073
   tab.click("Start over")
@@ -104,14 +106,6 @@ test "the question is withdrawn if the flight leaves the year that it names" {
   expect tab.count(css("dialog")) == 0 and present_year(tab) == 2073
   tab.click("Start over")
   expect tab.has_text(css("dialog"), "reached 2073.")
-}
-
-test "one click on Start over doesn't lose the flight" {
-  tab = open_tab("/")
-  tab.click("Fly to 2073")
-  tab.click("Start over")
-  tab.reload()
-  expect present_year(tab) == 2073
 }
 
 test "two tabs share one flight, and neither can undo the other's work" {

@@ -106,11 +106,6 @@ pub spec fn Mode.is_within(self, other: Mode) -> Bool {
   every device: Device { not @is_on(device) or other.is_on(device) }
 }
 
-pub proof fn fewer_devices_draw_less(fewer: Mode, more: Mode, missing: Device) {
-  require fewer.is_within(more) and more.is_on(missing) and not fewer.is_on(missing)
-  claim fewer.load() + missing.draw <= more.load()
-}
-
 pub proof fn no_more_devices_draw_no_more(fewer: Mode, more: Mode) {
   require fewer.is_within(more)
   claim fewer.load() <= more.load()

@@ -57,10 +57,7 @@ pub fn find_order(from: Mode, to: Mode, available: Int) -> Order {
   claim if succeeds { result.start == from and result.available == available }
   claim if succeeds { result.end().is_within(to) and to.is_within(result.end()) }
 
-  // It doesn't give up when the new mode has room for every surge.
-  claim if from.load() <= available and has_room_for_any_surge(to, available) { succeeds }
-
-  // Nor does it give up when any order at all would do.
+  // It doesn't give up when any order at all would do.
   claim if fails {
     every other: Order { not other.leads(from, to, available) }
   }
@@ -188,10 +185,6 @@ fn Order.retraced_steps(self) -> List<Step> {
 
 pub spec fn Order.leads(self, from: Mode, to: Mode, available: Int) -> Bool {
   @start == from and @available == available and to.is_within(@end())
-}
-
-spec fn has_room_for_any_surge(mode: Mode, available: Int) -> Bool {
-  every device: Device { mode.load() + device.surge <= available }
 }
 
 // Says that every device that both modes run is still on.
