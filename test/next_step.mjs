@@ -4,7 +4,7 @@
 import assert from "node:assert/strict";
 import { closeChromium, runInPage } from "./chromium.mjs";
 
-// This runs in the page. It types an end year, and returns the present year after each of two presses.
+// This runs in the page. It types an end year, and returns the year after each of two presses.
 async function yearsAfterPresses() {
   const drawn = () => new Promise((resolve) => requestAnimationFrame(() => setTimeout(resolve)));
   const button = (name) => [...document.querySelectorAll("button")].find((it) => it.textContent === name);

@@ -1,8 +1,43 @@
 import random
-import test_tabs { css, open_tab }
-import ./browsing { dialog_lines, expect_printed_whole_and_alone, present_year, random_switch }
+import test_tabs { css, open_tab, wait }
+import ./browsing {
+  dialog_lines, download_sheet, expect_printed_whole_and_alone, present_year, random_switch,
+}
 
 with test_tabs
+
+test "the example in README.md works as it's shown" {
+  tab = open_tab("/")
+  verdict = css(".verdict h2, .faults li")
+  expect tab.texts(verdict) == ["Lasts 3 years", "2074 The generator is 1,169 mW short."]
+  tab.click("Mid-rate radio")
+  tab.click("Camera")
+  expect tab.texts(verdict)
+    == ["Not viable", "2071 The starboard line is at 2.0°, below its limit of 5.0°."]
+  tab.click("Starboard heater")
+  expect tab.texts(verdict)[0] == "Lasts 13 years"
+
+  tab.click("Switching order")
+  expect tab.texts(css(".steps li")) == [
+    "1 Switch off the high-rate radio 93,700 mW 38,700 mW spare",
+    "2 Switch off the camera 82,460 mW 49,940 mW spare",
+    "3 Switch on the mid-rate radio 107,560 mW 24,840 mW spare",
+    "4 Switch on the starboard heater 108,160 mW 24,240 mW spare",
+  ]
+
+  tab.click("Mode sheet")
+  expect tab.has_text(css(".finding"), "Viable through 2083.")
+  commands = "tbody tr:has(td + td)"
+  expect tab.count(css(".sections > section:last-child > :not(.subsection) {commands}")) == 4
+  expect tab.count(css(".subsection {commands}")) == 6
+  expect download_sheet(tab).name == "petrel-mode-2071.txt"
+
+  tab.click("Close")
+  tab.click("Send to probe")
+  wait(4s)
+  tab.click("Fly to 2083")
+  expect present_year(tab) == 2083 and tab.has_text(css(".commands"), "last good year")
+}
 
 // Some of the cold limits are never reached, so only this would notice a slip in one of those.
 test "the handbook gives each device's figures" {

@@ -1,8 +1,8 @@
 // A field for a whole number, which keeps the old one if what's typed won't do.
 import widgets/toasts
 
-// `unentered` is the text that's been typed and not yet entered. A caller that has to know it passes
-// a var, and otherwise the field has its own.
+// `unentered` is the text that's been typed and not yet entered. A caller that has to know it
+// passes a var, and otherwise the field has its own.
 pub view NumberField(
   label: Str,
   number: Int,
